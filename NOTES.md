@@ -1,0 +1,26 @@
+# Notes
+
+## Open questions
+- **Is a station's first "ready" thrown out too?** SPEC.md throws out "all confirmations". We take
+  the safer reading: a restart discards the READYs as well, so every station reports afresh.
+- **When exactly is "the commit"?** When the server accepts the third confirmation. It's announced
+  only once it's on disk, normally milliseconds later. A withdrawal in between is told that it's too
+  late, even if a slow disk makes that gap long.
+- **May a changeover's name be used again?** No. A second changeover of that name couldn't be told
+  from a station that reconnects, so it would be told of the old commit, and nothing would be
+  verified. Stations must put something unique in the name, such as the work order.
+- **Who may connect?** SPEC.md has no sign-in, so there is none. Whoever can reach the port can act
+  as any station, and can read the status.
+
+## Rules that must always hold
+1. Production never resumes unless the tool, material and temperature stations each confirmed in the
+   same round, after all three were ready. If they all do so in time, it does resume.
+2. If a station withdraws, disconnects or goes silent before the commit, nothing that anyone said
+   before then counts.
+3. A late or repeated answer never counts toward the current round, even after a reconnection or a
+   restart of the server.
+4. A changeover commits at most once.
+5. Once any station has been told of a commit, every station that asks is told of the same one, even
+   after a power failure.
+6. Trouble on one machine never restarts or commits another machine's changeover.
+7. The operator can see which stations a changeover is waiting for.
