@@ -1,0 +1,20 @@
+// The terms that the whole server shares: a changeover's name, and its rounds.
+
+const max_name_size = 128
+
+// Names one changeover of one machine, as in "press-7/order-1042". It's a single word on the wire.
+pub type Name = Text where is_name(it)
+
+fn is_name(text: Str) -> Bool {
+  1 <= text.size <= max_name_size
+    and text.bytes.all(c => c is 'a'..='z' | 'A'..='Z' | '0'..='9' | '-' | '_' | '.' | ':' | '/')
+}
+
+// One attempt at getting the three stations to agree. The number counts up at each restart. The
+// series is drawn at random whenever the count begins again, as it does after the server restarts,
+// so an answer from before then can't match a new round.
+pub data Round { series: u64, number: Int }
+
+pub fn Round.id(self) -> Text { "{@series.hex(16)}-{@number}" }
+
+expect Round { series: 0xbeef, number: 12 }.id() == "000000000000beef-12"

@@ -1,0 +1,40 @@
+// Handles a connection from its first line to its last.
+import net
+import server/listener
+import ./commits
+import ./protocol
+
+pub const options: listener.Options = listener.Options {
+  files_per_connection: 0,
+  request_read_timeout: 30s,
+  shutdown_timeout: 4s,
+}
+
+pub fn handle_connection(edit connection: listener.Connection) {
+  loop {
+    connection.mark_idle()  // A shutdown doesn't wait for a connection that is between requests.
+    line = connection.read_line(protocol.max_line_size)
+
+    // The client may be speaking some other protocol, so its later lines mustn't run as requests.
+    request = protocol.parse_request(line) else return connection.send("BYE bad_line\n")
+    match request {
+      :status_of(name) => {
+        phase = if commits.find(name) is none { "idle" } else { "committed" }
+        connection.send("OK 1\n{name} {phase}\n")
+      }
+    }
+  }
+}
+
+// The listener calls this whenever a connection ends, unless handle_connection returned normally.
+pub fn send_goodbye(socket: net.Conn, reason: listener.EndReason) {
+  goodbye: Str = match reason {
+    :full => "BYE full\n"
+    :idle => "BYE silent\n"
+    :draining => "BYE shutdown\n"
+    :too_long => "BYE bad_line\n"
+    :stopped(_) | :closed | :aborted => return
+  }
+
+  _ = Net.write(socket, goodbye)
+}
