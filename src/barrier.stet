@@ -3,7 +3,7 @@
 //
 // A round first gathers a READY from every station, and then a CONFIRM from every station, which
 // decides it. Any trouble before that starts a new round from nothing.
-import ./changeover { Round }
+import ./changeover { Round, Series }
 
 pub type Station = tool | material | temperature
 
@@ -39,12 +39,17 @@ pub type Barrier {
   seats: [Seat?; 3] = [none, none, none],
 }
 
-pub fn Barrier.new(series: u64) -> Barrier { Barrier { round: Round { series, number: 1 } } }
+pub fn Barrier.new(series: Series) -> Barrier { Barrier { round: Round { series, number: 1 } } }
 
 pub fn Barrier.seat(self, station: Station) -> Seat? { @seats[Int(station)] }
 
 pub fn Barrier.is_seated(self, station: Station, session: SessionId) -> Bool {
   @seat(station)?.session == session
+}
+
+// Whether nobody is connected and there's nothing to save, so that the barrier can be forgotten.
+pub fn Barrier.is_abandoned(self) -> Bool {
+  @phase is not :decided and @seats.all(place => place is none)
 }
 
 // Seats a station. If it's seated already, its old connection has probably died unnoticed, so this

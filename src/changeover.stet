@@ -13,8 +13,19 @@ fn is_name(text: Str) -> Bool {
 // One attempt at getting the three stations to agree. The number counts up at each restart. The
 // series is drawn at random whenever the count begins again, as it does after the server restarts,
 // so an answer from before then can't match a new round.
-pub data Round { series: u64, number: Int }
+pub data Round { series: Series, number: Int }
+pub type Series = Int where it >= 0
 
 pub fn Round.id(self) -> Text { "{@series.hex(16)}-{@number}" }
+
+pub fn Round.from_id(id: Str) -> Round? {
+  (series, number) = id.cut('-')
+  Round { series: try series.parse_digits(16), number: try (try number).parse_digits(10) }
+}
+
+test "a round's id reads back the same" (series: Series, number: Size) {
+  round = Round { series, number }
+  expect Round.from_id(round.id()) == round
+}
 
 expect Round { series: 0xbeef, number: 12 }.id() == "000000000000beef-12"

@@ -7,6 +7,7 @@ import tasks
 import server/listener
 import server/saved_state
 import ./commits { database }
+import ./floor { Floor }
 import ./talk
 
 // Coordinates the stations of molding machines through their mold changes.
@@ -33,7 +34,7 @@ fn main() {
   system.private_file_modes()  // so that this machine's other users can't read what it saves
   options = cli.read<Options>("mold-barrier")
   data: Path = options.data?.path() else "data"
-  with saved_state.Store = database.open_in(data, saved_state.Options {}) {
+  with saved_state.Store = database.open_in(data, saved_state.Options {}), Floor = floor.new() {
     database.upkeep().run(() => run_listener(options.listen))
   }
 }

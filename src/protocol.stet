@@ -1,14 +1,43 @@
-// Parses the lines that clients send. README.md describes the protocol.
-import ./changeover { Name }
+// The lines that clients and the server exchange. README.md describes the protocol.
+import ./barrier { Barrier, Message, Restart, Station }
+import ./changeover { Name, Round }
 
 pub const max_line_size = 256
+pub const bad_line = "BYE bad_line\n"
 
-// What a new connection may ask.
-pub type Request = status_of(Name)
+// What a connection may ask before it has joined a changeover.
+pub type Request = join(Name, Station) | status_of(Name)
 
 pub fn parse_request(line: [u8]) -> Request? {
   match (try line.utf8()).words().list() {
+    ["JOIN", name, station] => :join(try Name.of(name), try Station.from_name(station))
     ["STATUS", name] => :status_of(try Name.of(name))
     else => none
   }
 }
+
+// Parses a line from a station that has joined.
+pub fn parse_message(line: [u8]) -> Message? {
+  match (try line.utf8()).words().list() {
+    ["READY", round] => :ready(try Round.from_id(round))
+    ["CONFIRM", round] => :confirm(try Round.from_id(round))
+    ["WITHDRAW"] => :withdraw
+    ["PING"] => :ping
+    else => none
+  }
+}
+
+// Returns the notice that asks the stations for their next answer, or "" if they've given them all.
+pub fn prompt(barrier: Barrier) -> Text {
+  round = barrier.round.id()
+  match barrier.phase {
+    :gathering => {
+      restart = barrier.last_restart else return "ROUND {round}\n"
+      "ROUND {round} {restart.cause.name} {station_list(restart.stations)}\n"
+    }
+    :verifying => "VERIFY {round}\n"
+    :decided => ""
+  }
+}
+
+pub fn station_list(stations: [Station]) -> Text { stations.map(station => station.name).join(",") }

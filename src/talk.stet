@@ -1,8 +1,9 @@
-// Handles a connection from its first line to its last.
+// Handles a connection until it joins a changeover or ends.
 import net
 import server/listener
 import ./commits
 import ./protocol
+import ./session
 
 pub const options: listener.Options = listener.Options {
   files_per_connection: 0,
@@ -16,8 +17,9 @@ pub fn handle_connection(edit connection: listener.Connection) {
     line = connection.read_line(protocol.max_line_size)
 
     // The client may be speaking some other protocol, so its later lines mustn't run as requests.
-    request = protocol.parse_request(line) else return connection.send("BYE bad_line\n")
+    request = protocol.parse_request(line) else return connection.send(protocol.bad_line)
     match request {
+      :join(name, station) => return session.serve_station(edit connection, name, station)
       :status_of(name) => {
         phase = if commits.find(name) is none { "idle" } else { "committed" }
         connection.send("OK 1\n{name} {phase}\n")
@@ -32,7 +34,7 @@ pub fn send_goodbye(socket: net.Conn, reason: listener.EndReason) {
     :full => "BYE full\n"
     :idle => "BYE silent\n"
     :draining => "BYE shutdown\n"
-    :too_long => "BYE bad_line\n"
+    :too_long => protocol.bad_line
     :stopped(_) | :closed | :aborted => return
   }
 

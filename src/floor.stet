@@ -1,0 +1,88 @@
+// The factory floor: the barrier of every changeover that's under way. None of it is saved, since
+// a restart of the server disconnects every station, which throws out their answers anyway.
+import shared_state { SharedState, Table, Tx, Visitor }
+import tasks
+import ./barrier { Barrier, Message, Reply, SessionId, Station }
+import ./changeover { Name, Series }
+import ./protocol
+
+const barrier_changed = tasks.Notify.new()
+
+pub shared port Floor = SharedState<State>
+pub type State { barriers: Table<Name, Barrier> = Table(), session_count: Int = 0 }
+
+fn State.visit_tables(edit self, edit visitor: Visitor) { @barriers.visit(edit visitor) }
+
+pub fn new() -> SharedState<State> { shared_state.new(State {}, State.visit_tables) }
+
+// Every change to a barrier goes through here. Returns none if the changeover has no barrier.
+fn State.update<R: Owned>(edit self, edit tx: Tx, name: Name, change: fn(edit Barrier) -> R) -> R? {
+  edit barrier = @barriers.get_to_edit(name) else return none
+  round_before = copy barrier.round
+  outcome = change(edit barrier)
+
+  if barrier.round != round_before and barrier.last_restart is some(restart) {
+    stations = protocol.station_list(restart.stations)
+    tx.log_after_commit("restarted {name} {round_before.id()}: {restart.cause.name} {stations}")
+  }
+
+  if barrier.is_abandoned() { @barriers.remove(name) }
+  tx.wake_all(changes_to(name))
+  outcome
+}
+
+// This is woken whenever the changeover's barrier may have changed.
+pub fn changes_to(name: Name) -> tasks.Notify { barrier_changed.derive_from_text(name) }
+
+pub fn find(name: Name) -> Barrier? {
+  shared_state.read(Floor, state => copy state.barriers.get(name))
+}
+
+// ## Stations
+
+// A connection's place in a changeover. However the connection ends, even in a panic, this is
+// dropped, and the barrier hears of it.
+pub unique type Member { pub readonly name: Name, station: Station, session: SessionId }
+  cleanup leave(name, station, session)
+
+pub fn join(name: Name, station: Station) -> Member {
+  session = shared_state.change(Floor, (state, tx) => {
+    if not state.barriers.has(name) { state.barriers.put(name, Barrier(random_series())) }
+    state.session_count += 1
+    id = SessionId(state.session_count)
+    _ = state.update(edit tx, name, barrier => barrier.join(station, id))
+    id
+  })
+
+  Member { name, station, session }
+}
+
+fn random_series() -> Series {
+  bits = Random.bytes(8).be64(0) else panic("there are eight bytes")
+  Int(bits >> 1)
+}
+
+fn leave(name: Name, station: Station, session: SessionId) {
+  _ = shared_state.change(
+    Floor,
+    (state, tx) => state.update(edit tx, name, barrier => barrier.leave(station, session)),
+  )
+}
+
+pub fn Member.say(self, message: Message) -> Reply {
+  reply = shared_state.change(
+    Floor,
+    (state, tx) => state.update(
+      edit tx,
+      @name,
+      barrier => barrier.hear(@station, @session, message),
+    ),
+  )
+  reply else :unseated
+}
+
+// Returns the changeover's barrier, unless this connection has lost its seat there.
+pub fn Member.barrier(self) -> Barrier? {
+  barrier = try find(@name)
+  if barrier.is_seated(@station, @session) { barrier } else { none }
+}
