@@ -19,7 +19,7 @@ pub data Seat { session: SessionId, progress: Progress = :joined }
 // Once a round is decided, its commit is being saved, and no station can undo it.
 pub type Phase = gathering | verifying | decided
 
-pub type Cause = withdrew | disconnected | replaced
+pub type Cause = withdrew | disconnected | replaced | not_saved
 pub data Restart { cause: Cause, stations: List<Station> }
 
 // A withdrawal has no round, since it has to be heeded however late it comes.
@@ -31,6 +31,10 @@ pub type Reply =
   | early     // The station confirmed before it was asked to verify.
   | too_late  // The station withdrew after the round was decided.
   | unseated  // This connection no longer speaks for the station.
+
+// Shows that a round was decided. Only this module can make one, and a commit can't be saved
+// without it.
+pub type Decision { pub readonly round: Round }
 
 pub type Barrier {
   pub readonly round: Round,
@@ -45,6 +49,10 @@ pub fn Barrier.seat(self, station: Station) -> Seat? { @seats[Int(station)] }
 
 pub fn Barrier.is_seated(self, station: Station, session: SessionId) -> Bool {
   @seat(station)?.session == session
+}
+
+pub fn Barrier.decision(self) -> Decision? {
+  if @phase is :decided { Decision { round: @round } } else { none }
 }
 
 // Whether nobody is connected and there's nothing to save, so that the barrier can be forgotten.
@@ -82,6 +90,10 @@ pub fn Barrier.hear(edit self, station: Station, session: SessionId, message: Me
 
   :ok
 }
+
+// Gives up a decision whose commit certainly wasn't saved. Saving it later would resume production
+// on confirmations that have gone stale, so the stations verify again.
+pub fn Barrier.reopen(edit self) { @restart(:not_saved, Station.all) }
 
 fn Barrier.accept_ready(edit self, station: Station) {
   if edit @seats[Int(station)] is some(seat) { seat.progress = :ready }

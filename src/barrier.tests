@@ -85,3 +85,11 @@ test "no station can undo a decision" {
   barrier.join(:temperature, SessionId(9))
   expect barrier.phase is :decided and barrier.round == round(1)
 }
+
+test "a decision that wasn't saved is verified again" {
+  expect after_answers(5).decision() is none
+  var barrier = after_answers(6)
+  expect barrier.decision()?.round == round(1)
+  barrier.reopen()
+  expect barrier.round == round(2) and barrier.has_no_answers() and barrier.decision() is none
+}

@@ -1,12 +1,18 @@
 // The changeovers that have committed. This is all that the server saves, and it's the only source
 // of the outcome that a client is told.
+import server/rules
 import server/saved_state
 import server/store
+import ./barrier { Decision }
 import ./changeover { Name, Round }
 
 pub data Commit { round: Round, at: Moment }
 
-pub type State { commits: store.Table<Name, Commit> = store.Table() }
+pub type State {
+  commits: store.Table<Name, Commit> = store.Table(),
+  settle_count: Int = 0,  // This only gives `settle` something to write.
+}
+
 pub State is store.Tables
 
 pub const database = saved_state.Database<State>.new()
@@ -20,3 +26,22 @@ pub State is saved_state.Stored {
 
 // Returns the changeover's commit, if it has one that's safely on disk.
 pub fn find(name: Name) -> Commit? { database.state().commits.get(name) }
+
+// Saves the commit of a decided round, and returns once it's on disk. If this fails, the commit may
+// still have been saved, unless the failure says that it had no effect.
+pub fn save(name: Name, decision: Decision) {
+  database.change(rules.no_caller(), (state, tx) => {
+    if state.commits.has(name) { return }
+    state.commits.insert(name, Commit { round: decision.round, at: tx.now })
+    tx.log_after_commit("committed {name} {decision.round.id()}")
+  })
+}
+
+// Settles the earlier saves that ended in doubt. Changes reach the disk in order, so once this one
+// has, each of those is either there for `find` to see, or gone for good.
+pub fn settle() {
+  database.change(rules.no_caller(), (state, tx) => {
+    tx.allow_when_full()
+    state.settle_count += 1
+  })
+}

@@ -1,29 +1,43 @@
 // The factory floor: the barrier of every changeover that's under way. None of it is saved, since
 // a restart of the server disconnects every station, which throws out their answers anyway.
-import shared_state { SharedState, Table, Tx, Visitor }
+import shared_state { Queue, SharedState, Table, Tx, Visitor }
 import tasks
-import ./barrier { Barrier, Message, Reply, SessionId, Station }
+import ./barrier { Barrier, Decision, Message, Reply, SessionId, Station }
 import ./changeover { Name, Series }
 import ./protocol
 
 const barrier_changed = tasks.Notify.new()
+const round_decided = tasks.Notify.new()
 
 pub shared port Floor = SharedState<State>
-pub type State { barriers: Table<Name, Barrier> = Table(), session_count: Int = 0 }
 
-fn State.visit_tables(edit self, edit visitor: Visitor) { @barriers.visit(edit visitor) }
+pub type State {
+  barriers: Table<Name, Barrier> = Table(),
+  to_save: Queue<(Name, Decision)> = Queue(),
+  session_count: Int = 0,
+}
+
+fn State.visit_tables(edit self, edit visitor: Visitor) {
+  @barriers.visit(edit visitor)
+  @to_save.visit(edit visitor)
+}
 
 pub fn new() -> SharedState<State> { shared_state.new(State {}, State.visit_tables) }
 
 // Every change to a barrier goes through here. Returns none if the changeover has no barrier.
 fn State.update<R: Owned>(edit self, edit tx: Tx, name: Name, change: fn(edit Barrier) -> R) -> R? {
   edit barrier = @barriers.get_to_edit(name) else return none
-  round_before = copy barrier.round
+  before = copy barrier
   outcome = change(edit barrier)
 
-  if barrier.round != round_before and barrier.last_restart is some(restart) {
+  if barrier.round != before.round and barrier.last_restart is some(restart) {
     stations = protocol.station_list(restart.stations)
-    tx.log_after_commit("restarted {name} {round_before.id()}: {restart.cause.name} {stations}")
+    tx.log_after_commit("restarted {name} {before.round.id()}: {restart.cause.name} {stations}")
+  }
+
+  if before.decision() is none and barrier.decision() is some(decision) {
+    @to_save.push_back((name, decision))
+    tx.wake_all(round_decided)
   }
 
   if barrier.is_abandoned() { @barriers.remove(name) }
@@ -85,4 +99,28 @@ pub fn Member.say(self, message: Message) -> Reply {
 pub fn Member.barrier(self) -> Barrier? {
   barrier = try find(@name)
   if barrier.is_seated(@station, @session) { barrier } else { none }
+}
+
+// ## Decisions
+// A decided barrier stays as it is until whoever took its decision calls `finish` or `reopen`.
+
+pub fn next_decision() -> tasks.Next<(Name, Decision)> {
+  round_decided.wait_for_item(
+    () => shared_state.change(Floor, (state, _) => state.to_save.pop_front())
+  )
+}
+
+// Forgets a barrier whose commit is on disk, which is where its stations will then find it.
+pub fn finish(name: Name) {
+  shared_state.change(Floor, (state, tx) => {
+    state.barriers.remove(name)
+    tx.wake_all(changes_to(name))
+  })
+}
+
+pub fn reopen(name: Name) {
+  _ = shared_state.change(
+    Floor,
+    (state, tx) => state.update(edit tx, name, barrier => barrier.reopen()),
+  )
 }

@@ -8,6 +8,7 @@ import server/listener
 import server/saved_state
 import ./commits { database }
 import ./floor { Floor }
+import ./recorder
 import ./talk
 
 // Coordinates the stations of molding machines through their mold changes.
@@ -24,6 +25,7 @@ fn run_listener(address: net.Address) {
     port => Console.line("listening on {address.line_with_port(port)}"),
     connection => talk.handle_connection(edit connection),
     talk.send_goodbye,
+    background: recorder.run,
   )
   if not has_listened { tasks.quit(1) }
 }

@@ -1,6 +1,7 @@
 // The lines that clients and the server exchange. README.md describes the protocol.
 import ./barrier { Barrier, Message, Restart, Station }
 import ./changeover { Name, Round }
+import ./commits { Commit }
 
 pub const max_line_size = 256
 pub const bad_line = "BYE bad_line\n"
@@ -39,5 +40,7 @@ pub fn prompt(barrier: Barrier) -> Text {
     :decided => ""
   }
 }
+
+pub fn announcement(commit: Commit) -> Text { "COMMITTED {commit.round.id()} {commit.at}\n" }
 
 pub fn station_list(stations: [Station]) -> Text { stations.map(station => station.name).join(",") }

@@ -5,10 +5,16 @@
 import server/listener
 import ./barrier { Station }
 import ./changeover { Name }
+import ./commits
 import ./floor { Member }
 import ./protocol
 
 pub fn serve_station(edit connection: listener.Connection, name: Name, station: Station) {
+  // Nothing waits between this and the join, so a committed changeover never gets a new barrier.
+  if commits.find(name) is some(commit) {
+    return connection.send("OK\n{protocol.announcement(commit)}")
+  }
+
   member = floor.join(name, station)
   connection.idle_timeout = forever
   connection.send("OK\n")
@@ -16,6 +22,7 @@ pub fn serve_station(edit connection: listener.Connection, name: Name, station: 
   var last_prompt = ""
   loop {
     connection.mark_idle()
+    if commits.find(name) is some(commit) { return connection.send(protocol.announcement(commit)) }
     if listener.is_draining() { fail listener.EndReason.draining }
     barrier = member.barrier() else return connection.send("BYE replaced\n")
 
