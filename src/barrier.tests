@@ -1,15 +1,19 @@
+const timeouts = Timeouts { silence: 15s, verify: 30s }
+
+fn at(time: Duration) -> MonotonicTime { MonotonicTime.distant_past() + time }
+
 fn round(number: Int) -> Round { Round { series: 7, number } }
 
 fn first_session(station: Station) -> SessionId { SessionId(Int(station)) }
 
-fn Barrier.say(edit self, station: Station, message: Message) -> Reply {
-  @hear(station, first_session(station), message)
+fn Barrier.say(edit self, station: Station, message: Message, time: Duration = 0s) -> Reply {
+  @hear(station, first_session(station), message, at(time))
 }
 
 // Returns a barrier with every station seated, after this many of a round's six answers.
 fn after_answers(count: Int) -> Barrier {
-  var barrier = Barrier(7)
-  for station in Station.all { barrier.join(station, first_session(station)) }
+  var barrier = Barrier(7, timeouts, at(0s))
+  for station in Station.all { barrier.join(station, first_session(station), at(0s)) }
   for index in 0..count {
     answer: Message = if index < 3 { :ready(round(1)) } else { :confirm(round(1)) }
     expect barrier.say(Station.all[index % 3], answer) == :ok
@@ -41,8 +45,8 @@ test "a withdrawal, a disconnection or a second connection throws out every answ
   cause = each(Cause.withdrew, Cause.disconnected, Cause.replaced)
   match cause {
     :withdrew => expect barrier.say(station, :withdraw) == :ok
-    :disconnected => barrier.leave(station, first_session(station))
-    else => barrier.join(station, SessionId(9))
+    :disconnected => barrier.leave(station, first_session(station), at(0s))
+    else => barrier.join(station, SessionId(9), at(0s))
   }
 
   expect barrier.round == round(2) and barrier.has_no_answers()
@@ -71,18 +75,18 @@ test "a station can't confirm before everyone is ready" {
 
 test "a replaced connection can neither answer nor disconnect the station" {
   var barrier = after_answers(0)
-  barrier.join(:tool, SessionId(9))
+  barrier.join(:tool, SessionId(9), at(0s))
   before = copy barrier
   expect barrier.say(:tool, :ready(round(2))) == :unseated
-  barrier.leave(:tool, first_session(:tool))
+  barrier.leave(:tool, first_session(:tool), at(0s))
   expect barrier == before
 }
 
 test "no station can undo a decision" {
   var barrier = after_answers(6)
   expect barrier.say(:tool, :withdraw) == :too_late
-  barrier.leave(:material, first_session(:material))
-  barrier.join(:temperature, SessionId(9))
+  barrier.leave(:material, first_session(:material), at(0s))
+  barrier.join(:temperature, SessionId(9), at(0s))
   expect barrier.phase is :decided and barrier.round == round(1)
 }
 
@@ -90,6 +94,48 @@ test "a decision that wasn't saved is verified again" {
   expect after_answers(5).decision() is none
   var barrier = after_answers(6)
   expect barrier.decision()?.round == round(1)
-  barrier.reopen()
+  barrier.reopen(at(0s))
   expect barrier.round == round(2) and barrier.has_no_answers() and barrier.decision() is none
+}
+
+test "a silent station's confirmation stops counting on time, with no timer" {
+  var barrier = after_answers(5)
+  for station in [Station.material, :temperature] { expect barrier.say(station, :ping, 10s) == :ok }
+  expect barrier.next_deadline() == at(15s)
+
+  var in_time = copy barrier
+  expect in_time.say(:temperature, :confirm(round(1)), 15s - 1us) == :ok
+  expect in_time.phase is :decided
+
+  expect barrier.say(:temperature, :confirm(round(1)), 15s) == :stale
+  expect barrier.last_restart == Restart { cause: :silent, stations: [:tool] }
+  expect barrier.has_no_answers() and barrier.say(:tool, :ping, 15s) == :unseated
+}
+
+fn Barrier.all_ping(edit self, time: Duration) {
+  for station in Station.all { expect @say(station, :ping, time) == :ok }
+}
+
+test "a station may take any time to get ready, as long as it pings" {
+  var barrier = after_answers(2)
+  for count in 1..=1000 { barrier.all_ping(10s * count) }
+  expect barrier.round == round(1) and barrier.waiting_for() == [:temperature]
+}
+
+test "stations that ping but don't confirm in time restart the round, and keep their seats" {
+  var barrier = after_answers(4)
+  for time in [10s, 20s, 30s - 1us] { barrier.all_ping(time) }
+  expect barrier.phase is :verifying and barrier.next_deadline() == at(30s)
+
+  expect barrier.say(:material, :confirm(round(1)), 30s) == :stale
+  expect barrier.last_restart == Restart { cause: :no_answer, stations: [:material, :temperature] }
+  expect barrier.has_no_answers()
+  barrier.all_ping(30s)
+}
+
+test "a barrier is abandoned once everyone has gone silent, unless it has a decision to save" {
+  count = each(0..=6)
+  var barrier = after_answers(count)
+  barrier.apply_timeouts(at(1h))
+  expect barrier.is_abandoned() == (count < 6)
 }

@@ -2,7 +2,7 @@
 // a restart of the server disconnects every station, which throws out their answers anyway.
 import shared_state { Queue, SharedState, Table, Tx, Visitor }
 import tasks
-import ./barrier { Barrier, Decision, Message, Reply, SessionId, Station }
+import ./barrier { Barrier, Decision, Message, Reply, SessionId, Station, Timeouts }
 import ./changeover { Name, Series }
 import ./protocol
 
@@ -12,6 +12,7 @@ const round_decided = tasks.Notify.new()
 pub shared port Floor = SharedState<State>
 
 pub type State {
+  timeouts: Timeouts,
   barriers: Table<Name, Barrier> = Table(),
   to_save: Queue<(Name, Decision)> = Queue(),
   session_count: Int = 0,
@@ -22,7 +23,11 @@ fn State.visit_tables(edit self, edit visitor: Visitor) {
   @to_save.visit(edit visitor)
 }
 
-pub fn new() -> SharedState<State> { shared_state.new(State {}, State.visit_tables) }
+pub fn new(timeouts: Timeouts) -> SharedState<State> {
+  shared_state.new(State { timeouts }, State.visit_tables)
+}
+
+pub fn timeouts() -> Timeouts { shared_state.read(Floor, state => state.timeouts) }
 
 // Every change to a barrier goes through here. Returns none if the changeover has no barrier.
 fn State.update<R: Owned>(edit self, edit tx: Tx, name: Name, change: fn(edit Barrier) -> R) -> R? {
@@ -52,6 +57,13 @@ pub fn find(name: Name) -> Barrier? {
   shared_state.read(Floor, state => copy state.barriers.get(name))
 }
 
+pub fn apply_timeouts(name: Name, now: MonotonicTime) {
+  _ = shared_state.change(
+    Floor,
+    (state, tx) => state.update(edit tx, name, barrier => barrier.apply_timeouts(now)),
+  )
+}
+
 // ## Stations
 
 // A connection's place in a changeover. However the connection ends, even in a panic, this is
@@ -59,12 +71,15 @@ pub fn find(name: Name) -> Barrier? {
 pub unique type Member { pub readonly name: Name, station: Station, session: SessionId }
   cleanup leave(name, station, session)
 
-pub fn join(name: Name, station: Station) -> Member {
+pub fn join(name: Name, station: Station, now: MonotonicTime) -> Member {
   session = shared_state.change(Floor, (state, tx) => {
-    if not state.barriers.has(name) { state.barriers.put(name, Barrier(random_series())) }
+    if not state.barriers.has(name) {
+      state.barriers.put(name, Barrier(random_series(), state.timeouts, now))
+    }
+
     state.session_count += 1
     id = SessionId(state.session_count)
-    _ = state.update(edit tx, name, barrier => barrier.join(station, id))
+    _ = state.update(edit tx, name, barrier => barrier.join(station, id, now))
     id
   })
 
@@ -77,19 +92,20 @@ fn random_series() -> Series {
 }
 
 fn leave(name: Name, station: Station, session: SessionId) {
+  now = Clock.monotonic()
   _ = shared_state.change(
     Floor,
-    (state, tx) => state.update(edit tx, name, barrier => barrier.leave(station, session)),
+    (state, tx) => state.update(edit tx, name, barrier => barrier.leave(station, session, now)),
   )
 }
 
-pub fn Member.say(self, message: Message) -> Reply {
+pub fn Member.say(self, message: Message, now: MonotonicTime) -> Reply {
   reply = shared_state.change(
     Floor,
     (state, tx) => state.update(
       edit tx,
       @name,
-      barrier => barrier.hear(@station, @session, message),
+      barrier => barrier.hear(@station, @session, message, now),
     ),
   )
   reply else :unseated
@@ -119,8 +135,9 @@ pub fn finish(name: Name) {
 }
 
 pub fn reopen(name: Name) {
+  now = Clock.monotonic()
   _ = shared_state.change(
     Floor,
-    (state, tx) => state.update(edit tx, name, barrier => barrier.reopen()),
+    (state, tx) => state.update(edit tx, name, barrier => barrier.reopen(now)),
   )
 }

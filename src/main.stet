@@ -6,15 +6,20 @@ import system
 import tasks
 import server/listener
 import server/saved_state
+import ./barrier { Timeouts }
 import ./commits { database }
 import ./floor { Floor }
 import ./recorder
 import ./talk
 
+type Timeout = Duration where it >= 1ms, "must be at least 1ms"
+
 // Coordinates the stations of molding machines through their mold changes.
 data Options is cli.Cli {
-  listen: net.Address,  // where stations and operators connect
-  data: cli.File?,      // the folder that holds the commits (data by default)
+  listen: net.Address,             // where stations and operators connect
+  data: cli.File?,                 // the folder that holds the commits (data by default)
+  silence_timeout: Timeout = 15s,  // how long a station may send nothing
+  verify_timeout: Timeout = 30s,   // how long the stations have to confirm, once asked
 }
 
 fn run_listener(address: net.Address) {
@@ -36,7 +41,9 @@ fn main() {
   system.private_file_modes()  // so that this machine's other users can't read what it saves
   options = cli.read<Options>("mold-barrier")
   data: Path = options.data?.path() else "data"
-  with saved_state.Store = database.open_in(data, saved_state.Options {}), Floor = floor.new() {
+  timeouts = Timeouts { silence: options.silence_timeout, verify: options.verify_timeout }
+  with saved_state.Store = database.open_in(data, saved_state.Options {}),
+      Floor = floor.new(timeouts) {
     database.upkeep().run(() => run_listener(options.listen))
   }
 }

@@ -1,7 +1,8 @@
 // These tests run the real main on a simulated network, disk and clock.
 import tasks
 import server/scenarios {
-  checkpoint, close, kill, power_loss, send_sigterm, set_disk_fault, start, wait, write_bytes,
+  checkpoint, close, run_command, write_bytes_until, kill, power_loss, send_sigterm, set_disk_fault,
+  start, wait, write_bytes,
 }
 
 with scenarios
@@ -19,6 +20,8 @@ fn receive(connection: Str) -> Text { write_bytes(connection, "", 200ms).bytes()
 
 // Each of a changeover's stations has a connection named like "m1 tool".
 const stations: List<Text> = ["tool", "material", "temperature"]
+
+const welcome = "OK silence_ms=15000 verify_ms=30000\n"
 
 // Returns the id in the last ROUND notice of this text.
 fn round_in(text: Str) -> Text {
@@ -109,7 +112,7 @@ test "a station's new connection replaces its old one, and starts a new round" {
     all_but_one_confirm("m1", first)
 
     notice = "ROUND {after(first)} replaced tool\n"
-    expect send("rebooted", "JOIN m1 tool") == "OK\n{notice}"
+    expect send("rebooted", "JOIN m1 tool") == "{welcome}{notice}"
     goodbye = write_bytes("m1 tool", "", 1s)
     expect goodbye.bytes() == "BYE replaced\n" and goodbye.is_closed()
     expect receive("m1 material") == notice
@@ -136,6 +139,66 @@ test "one machine's trouble and answers don't reach another" {
   })
 }
 
+// ## Timeouts
+
+fn ping(name: Str, pingers: [Text]) {
+  for station in pingers { expect send("{name} {station}", "PING") == "OK\n" }
+}
+
+test "a silent station is dropped, even if it sends part of a line, and the others start over" {
+  with_server(() => {
+    first = join_all("m1")
+    all_but_one_confirm("m1", first)
+    wait(13s)
+    ping("m1", ["material", "temperature"])
+    expect write_bytes("m1 tool", each("", "PIN"), 200ms).bytes() == ""
+
+    wait(2s)
+    expect receive("m1 material") == "ROUND {after(first)} silent tool\n"
+    goodbye = write_bytes("m1 tool", "", 1s)
+    expect goodbye.bytes() == "BYE silent\n" and goodbye.is_closed()
+  })
+}
+
+test "a station that pings but doesn't confirm restarts the round" {
+  with_server(() => {
+    first = join_all("m1")
+    all_but_one_confirm("m1", first)
+    for _ in 0..2 {
+      wait(13s)
+      ping("m1", stations)
+    }
+
+    wait(4s)
+    for station in stations {
+      expect receive("m1 {station}") == "ROUND {after(first)} no_answer temperature\n"
+    }
+  })
+}
+
+test "a station that never reads its replies counts as silent" {
+  with_server(() => {
+    first = join_all("m1")
+    _ = write_bytes_until("m1 tool", "READY 0-0\n".repeat(10_000), 1s, _ => true)
+    wait(10s)
+    ping("m1", ["material", "temperature"])
+    wait(7s)
+    expect receive("m1 material") == "ROUND {after(first)} silent tool\n"
+  })
+}
+
+test "the timeouts can be set, but not to nothing" {
+  settings = ["--listen", "127.0.0.1:8090", "--silence-timeout", "5m", "--verify-timeout", "1.5s"]
+  scenarios.run(main, settings: settings, () => {
+    expect join("m1", "tool").starts_with("OK silence_ms=300000 verify_ms=1500\n")
+    wait(4m)
+    expect receive("m1 tool") == ""
+    wait(1m)
+    expect receive("m1 tool") == "BYE silent\n"
+    expect run_command("--listen 127.0.0.1:8091 --silence-timeout 0s").exit_code == 2
+  })
+}
+
 // ## Commits
 
 test "a station that reconnects learns the same outcome, even after a power failure" {
@@ -143,11 +206,11 @@ test "a station that reconnects learns the same outcome, even after a power fail
     round = join_all("m1")
     all_but_one_confirm("m1", round)
     announcement = last_confirm("m1", round)
-    expect send("again", "JOIN m1 tool\nWITHDRAW") == "OK\n{announcement}"
+    expect send("again", "JOIN m1 tool\nWITHDRAW") == "{welcome}{announcement}"
 
     power_loss()
     start([])
-    expect send("later", "JOIN m1 material") == "OK\n{announcement}"
+    expect send("later", "JOIN m1 material") == "{welcome}{announcement}"
   })
 }
 
@@ -174,7 +237,7 @@ test "nobody hears of a commit until it's on disk, and meanwhile nobody can undo
     expect send("m1 temperature", "CONFIRM {round}") == "OK\n"
     expect send("m1 tool", "WITHDRAW") == "ERR too_late\n"
     for station in stations { close("m1 {station}") }
-    expect send("again", "JOIN m1 material") == "OK\n"
+    expect send("again", "JOIN m1 material") == welcome
 
     // Another machine doesn't wait for the disk.
     all_ready("m2", join_all("m2"))
@@ -216,7 +279,7 @@ test "while a commit may or may not be on disk, the stations are told nothing" {
 
     power_loss()
     start([])
-    expect send("again", "JOIN m1 tool").starts_with("OK\nROUND ")
+    expect send("again", "JOIN m1 tool").starts_with("{welcome}ROUND ")
   })
 }
 
@@ -289,7 +352,7 @@ test "lines may arrive together or in pieces, and half a line doesn't hold up a 
   with_server(() => {
     reply = write_bytes("slow", "JOIN m1 tool\r\nPING\r\nPING\nPI", 1s).bytes().utf8_lossy()
     first = round_in(reply)
-    expect reply == "OK\nROUND {first}\nOK\nOK\n"
+    expect reply == "{welcome}ROUND {first}\nOK\nOK\n"
 
     _ = send("m1 material", "JOIN m1 material\nWITHDRAW")
     expect receive("slow") == "ROUND {after(first)} withdrew material\n"

@@ -1,10 +1,11 @@
 // The lines that clients and the server exchange. README.md describes the protocol.
-import ./barrier { Barrier, Message, Restart, Station }
+import ./barrier { Barrier, Message, Station, Timeouts }
 import ./changeover { Name, Round }
 import ./commits { Commit }
 
 pub const max_line_size = 256
 pub const bad_line = "BYE bad_line\n"
+pub const silent = "BYE silent\n"
 
 // What a connection may ask before it has joined a changeover.
 pub type Request = join(Name, Station) | status_of(Name)
@@ -26,6 +27,11 @@ pub fn parse_message(line: [u8]) -> Message? {
     ["PING"] => :ping
     else => none
   }
+}
+
+// The reply to a JOIN, from which a station can tell how often to ping.
+pub fn welcome(timeouts: Timeouts) -> Text {
+  "OK silence_ms={timeouts.silence.ms()} verify_ms={timeouts.verify.ms()}\n"
 }
 
 // Returns the notice that asks the stations for their next answer, or "" if they've given them all.

@@ -2,6 +2,9 @@
 //
 // There's no queue of notices. The station is told what its barrier wants now, whenever that
 // differs from what it was last told, so one that reads slowly skips the rounds that it missed.
+//
+// Each of a barrier's sessions wakes at its deadlines, so one that's stuck in a write can't keep
+// the others waiting.
 import server/listener
 import ./barrier { Station }
 import ./changeover { Name }
@@ -10,21 +13,33 @@ import ./floor { Member }
 import ./protocol
 
 pub fn serve_station(edit connection: listener.Connection, name: Name, station: Station) {
+  timeouts = floor.timeouts()
+
   // Nothing waits between this and the join, so a committed changeover never gets a new barrier.
   if commits.find(name) is some(commit) {
-    return connection.send("OK\n{protocol.announcement(commit)}")
+    return connection.send(protocol.welcome(timeouts) + protocol.announcement(commit))
   }
 
-  member = floor.join(name, station)
-  connection.idle_timeout = forever
-  connection.send("OK\n")
+  var heard_at = Clock.monotonic()
+  member = floor.join(name, station, heard_at)
+  connection.idle_timeout = forever  // From here on, the barrier's timeouts apply.
+  connection.send(protocol.welcome(timeouts))
 
   var last_prompt = ""
   loop {
     connection.mark_idle()
     if commits.find(name) is some(commit) { return connection.send(protocol.announcement(commit)) }
     if listener.is_draining() { fail listener.EndReason.draining }
-    barrier = member.barrier() else return connection.send("BYE replaced\n")
+    barrier = member.barrier() else {
+      was_silent = Clock.monotonic() >= heard_at + timeouts.silence
+      return connection.send(if was_silent { protocol.silent } else { "BYE replaced\n" })
+    }
+
+    time_left = barrier.next_deadline() - Clock.monotonic()
+    if time_left <= 0s {
+      floor.apply_timeouts(name, Clock.monotonic())
+      continue
+    }
 
     prompt = protocol.prompt(barrier)
     if prompt != last_prompt {
@@ -33,26 +48,34 @@ pub fn serve_station(edit connection: listener.Connection, name: Name, station: 
       continue
     }
 
-    line = next_line(edit connection, member, prompt) else continue
+    line = next_line(edit connection, member, prompt, time_left) else continue
     message = protocol.parse_message(line) else return connection.send(protocol.bad_line)
-    match member.say(message) {
+    now = Clock.monotonic()
+    match member.say(message, now) {
       :ok => connection.send("OK\n")
       :stale => connection.send("ERR stale\n")
       :early => connection.send("ERR early\n")
       :too_late => connection.send("ERR too_late\n")
-      :unseated => {}  // The top of the loop says why.
+      :unseated => continue  // The top of the loop says why.
     }
+
+    heard_at = now
   }
 }
 
 // Returns the station's next line, or none if there may be something else to do first.
-fn next_line(edit connection: listener.Connection, member: Member, prompt: Str) -> List<u8>? {
-  has_news = connection.wait_for_more_input_or(
+fn next_line(
+  edit connection: listener.Connection,
+  member: Member,
+  prompt: Str,
+  timeout: Duration,
+) -> List<u8>? {
+  event = connection.wait_for_more_input_or(
     floor.changes_to(member.name),
-    forever,
+    timeout,
     () => member.barrier().map(protocol.prompt) != prompt,
-  ) is not :input
-  if has_news { return none }
+  )
+  if event is not :input { return none }
 
   // Only read what won't wait: a whole line, or more than the longest line and its CR.
   input = connection.buffered()

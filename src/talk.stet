@@ -32,7 +32,7 @@ pub fn handle_connection(edit connection: listener.Connection) {
 pub fn send_goodbye(socket: net.Conn, reason: listener.EndReason) {
   goodbye: Str = match reason {
     :full => "BYE full\n"
-    :idle => "BYE silent\n"
+    :idle => protocol.silent
     :draining => "BYE shutdown\n"
     :too_long => protocol.bad_line
     :stopped(_) | :closed | :aborted => return
