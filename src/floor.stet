@@ -57,6 +57,16 @@ pub fn find(name: Name) -> Barrier? {
   shared_state.read(Floor, state => copy state.barriers.get(name))
 }
 
+pub fn barrier_count() -> Size { shared_state.read(Floor, state => state.barriers.size()) }
+
+// Returns them in order of name.
+pub fn all_barriers() -> List<(Name, Barrier)> {
+  shared_state.read(
+    Floor,
+    state => state.barriers.keys().sorted().map(name => (copy name, copy state.barriers.at(name))),
+  )
+}
+
 pub fn apply_timeouts(name: Name, now: MonotonicTime) {
   _ = shared_state.change(
     Floor,

@@ -371,12 +371,6 @@ test "a shutdown says goodbye to the stations, and doesn't wait for them" {
   })
 }
 
-test "a changeover that nobody has joined is idle" {
-  with_server(() => {
-    expect send("operator", "STATUS press-1/order-1") == "OK 1\npress-1/order-1 idle\n"
-  })
-}
-
 test "a line that isn't a request closes the connection, and the lines after it aren't run" {
   with_server(() => {
     line = each(
@@ -391,5 +385,52 @@ test "a line that isn't a request closes the connection, and the lines after it 
     reply = write_bytes("stranger", "{line}\nSTATUS a\n", 1s)
     expect reply.bytes() == "BYE bad_line\n"
     expect reply.is_closed()
+  })
+}
+
+// ## The operator's view
+
+test "a changeover that nobody has joined, or that everyone has left, is idle" {
+  with_server(() => {
+    idle = "OK 1\nm1 idle waiting_for=tool,material,temperature\n"
+    expect send("operator", "STATUS m1") == idle
+    _ = join_all("m1")
+    wait(16s)
+    expect send("operator", "STATUS m1") == idle
+    expect send("operator", "STATUS") == "OK 0\n"
+  })
+}
+
+test "the listing says who is holding up each changeover, and for how long" {
+  with_server(() => {
+    verifying = join_all("m2")
+    all_but_one_confirm("m2", verifying)
+    gathering = after(round_in(join("m1", "tool")))
+    _ = send("m1 material", "JOIN m1 material\nWITHDRAW\nREADY {gathering}")
+    wait(5s)
+    ping("m2", ["tool"])
+
+    expect send("operator", "STATUS").lines() == [
+      "OK 2",
+      "m1 gathering waiting_for=tool,temperature waited=5s round={gathering} tool=joined:5s "
+        + "material=ready:5s temperature=absent last_restart=withdrew:material",
+      "m2 verifying waiting_for=temperature waited=5s round={verifying} tool=confirmed:0s "
+        + "material=confirmed:5s temperature=ready:5s",
+    ]
+  })
+}
+
+test "a changeover waits for the disk, and once committed it leaves the listing" {
+  with_server(() => {
+    round = join_all("m1")
+    all_but_one_confirm("m1", round)
+    set_disk_fault(:slow(1s))
+    expect send("m1 temperature", "CONFIRM {round}") == "OK\n"
+    expect send("operator", "STATUS m1").starts_with("OK 1\nm1 saving waiting_for=disk ")
+
+    wait(2s)
+    time = receive("m1 tool").trim_prefix("COMMITTED {round} ")
+    expect send("operator", "STATUS m1") == "OK 1\nm1 committed round={round} at={time}"
+    expect send("operator", "STATUS") == "OK 0\n"
   })
 }

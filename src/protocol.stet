@@ -8,11 +8,12 @@ pub const bad_line = "BYE bad_line\n"
 pub const silent = "BYE silent\n"
 
 // What a connection may ask before it has joined a changeover.
-pub type Request = join(Name, Station) | status_of(Name)
+pub type Request = join(Name, Station) | status | status_of(Name)
 
 pub fn parse_request(line: [u8]) -> Request? {
   match (try line.utf8()).words().list() {
     ["JOIN", name, station] => :join(try Name.of(name), try Station.from_name(station))
+    ["STATUS"] => :status
     ["STATUS", name] => :status_of(try Name.of(name))
     else => none
   }

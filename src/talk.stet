@@ -1,11 +1,13 @@
 // Handles a connection until it joins a changeover or ends.
 import net
 import server/listener
-import ./commits
+import ./floor
 import ./protocol
 import ./session
+import ./status
 
 pub const options: listener.Options = listener.Options {
+  max_connections: 10_000,  // This also bounds the length of a listing.
   files_per_connection: 0,
   request_read_timeout: 30s,
   shutdown_timeout: 4s,
@@ -20,10 +22,11 @@ pub fn handle_connection(edit connection: listener.Connection) {
     request = protocol.parse_request(line) else return connection.send(protocol.bad_line)
     match request {
       :join(name, station) => return session.serve_station(edit connection, name, station)
-      :status_of(name) => {
-        phase = if commits.find(name) is none { "idle" } else { "committed" }
-        connection.send("OK 1\n{name} {phase}\n")
+      :status => {
+        connection.reserve_memory(floor.barrier_count() * status.memory_per_line)
+        connection.send(status.of_all())
       }
+      :status_of(name) => connection.send(status.of_one(name))
     }
   }
 }
