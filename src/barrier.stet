@@ -6,6 +6,7 @@
 //
 // Each method applies the timeouts before anything else, so a timer that fires late can't let a
 // silent station's confirmation count.
+import arrays
 import ./changeover { Round, Series }
 
 pub type Station = tool | material | temperature
@@ -52,8 +53,33 @@ pub type Barrier {
   pub readonly last_restart: Restart? = none,
   seats: [Seat?; 3] = [none, none, none],
 }
+  // Nobody has confirmed before being asked, and nobody is asked until all three are ready.
+  claim if @phase is :gathering {
+    every station: Station { not @has(station, :confirmed) }
+  }
+  claim if @phase is :verifying {
+    every station: Station { @has_answered(station) }
+  }
+
+  // A round never comes back.
+  claim every method {
+    @round.series == old @round.series and @round.number >= old @round.number
+  }
+
+  // Only a station's own message can give an answer or decide a round.
+  claim every method except [hear, accept] {
+    (every station: Station { @keeps_answer(old self, station) })
+      and (if @phase is :decided { old @phase is :decided })
+  }
+
+  // A decision stands, unless it couldn't be saved.
+  claim every method except [reopen, restart, accept] {
+    if old @phase is :decided { @phase is :decided and @round == old @round }
+  }
 
 pub fn Barrier.new(series: Series, timeouts: Timeouts, now: MonotonicTime) -> Barrier {
+  claim result.is_blank()
+
   Barrier { timeouts, round: Round { series, number: 1 }, phase_began: now }
 }
 
@@ -64,6 +90,8 @@ pub fn Barrier.is_seated(self, station: Station, session: SessionId) -> Bool {
 }
 
 pub fn Barrier.decision(self) -> Decision? {
+  claim result?.round == if @phase is :decided { @round } else { none }
+
   if @phase is :decided { Decision { round: @round } } else { none }
 }
 
@@ -74,6 +102,14 @@ pub fn Barrier.is_abandoned(self) -> Bool {
 
 // Returns the stations that the round can't go on without.
 pub fn Barrier.waiting_for(self) -> List<Station> {
+  claim every station: Station {
+    result.has(station) == match @phase {
+      :gathering => not @has_answered(station)
+      :verifying => not @has(station, :confirmed)
+      :decided => false
+    }
+  }
+
   match @phase {
     :gathering => Station.all.filter(station => @seat(station)?.progress != :ready)
     :verifying => Station.all.filter(station => @seat(station)?.progress != :confirmed)
@@ -92,18 +128,20 @@ pub fn Barrier.next_deadline(self) -> MonotonicTime {
   deadline
 }
 
-fn Barrier.is_silent(self, station: Station, now: MonotonicTime) -> Bool {
-  @seat(station) is some(seat) and now >= seat.heard_at + @timeouts.silence
+fn Barrier.is_silent(self, place: Seat?, now: MonotonicTime) -> Bool {
+  place is some(seat) and now - seat.heard_at >= @timeouts.silence
 }
 
 // ## Events
 
 pub fn Barrier.apply_timeouts(edit self, now: MonotonicTime) {
-  silent = Station.all.filter(station => @is_silent(station, now))
+  claim if old @is_overdue(now) { @started_over(old self) } else { @round == old @round }
+
+  silent = Station.all.filter(station => @is_silent(@seat(station), now))
   if not silent.is_empty() {
     @interrupt(:silent, silent, now)
-    for station in silent { @seats[Int(station)] = none }
-  } else if @phase is :verifying and now >= @phase_began + @timeouts.verify {
+    @seats = arrays.map(@seats, place => if @is_silent(place, now) { none } else { place })
+  } else if @phase is :verifying and now - @phase_began >= @timeouts.verify {
     @restart(:no_answer, @waiting_for(), now)
   }
 }
@@ -111,12 +149,32 @@ pub fn Barrier.apply_timeouts(edit self, now: MonotonicTime) {
 // Seats a station. If it's seated already, its old connection has probably died unnoticed, so this
 // counts as a disconnection too.
 pub fn Barrier.join(edit self, station: Station, session: SessionId, now: MonotonicTime) {
+  spec reconnects = old @phase is not :decided and old @seats[Int(station)] is not none
+
+  claim if reconnects or old @is_overdue(now) {
+    @started_over(old self)
+  } else {
+    @round == old @round
+  }
+
+  claim @holds(station, session) and not @has_answered(station)
+
   @apply_timeouts(now)
   if @seat(station) is not none { @interrupt(:replaced, [station], now) }
   @seats[Int(station)] = Seat { session, heard_at: now }
 }
 
 pub fn Barrier.leave(edit self, station: Station, session: SessionId, now: MonotonicTime) {
+  spec disconnects = old @phase is not :decided and old @holds(station, session)
+
+  claim if disconnects or old @is_overdue(now) {
+    @started_over(old self)
+  } else {
+    @round == old @round
+  }
+
+  claim not @holds(station, session)
+
   @apply_timeouts(now)
   if not @is_seated(station, session) { return }
   @interrupt(:disconnected, [station], now)
@@ -130,6 +188,55 @@ pub fn Barrier.hear(
   message: Message,
   now: MonotonicTime,
 ) -> Reply {
+  spec is_heeded = old @holds(station, session) and not old @is_overdue(now)
+  spec withdraws =
+    message is :withdraw and old @phase is not :decided and old @holds(station, session)
+  spec readies = is_heeded and old @phase is :gathering and message == :ready(old @round)
+  spec confirms = is_heeded and old @phase is :verifying and message == :confirm(old @round)
+
+  // **Deciding.** A round is decided exactly when the last of its three confirmations comes in
+  // time.
+  claim (@phase is :decided and old @phase is not :decided)
+    == (confirms and every other: Station { other == station or old @has(other, :confirmed) })
+
+  // Production never resumes on the word of a station that's gone, or hasn't been heard lately.
+  claim if @phase is :decided and old @phase is not :decided {
+    every place in @seats {
+      place is some(seat)
+        and seat.progress is :confirmed
+        and (seat.heard_at == now or now - seat.heard_at < @timeouts.silence)
+    }
+  }
+
+  // **Answers.** The only new answer is the speaker's own, and it names the current round.
+  claim every other: Station {
+    @keeps_answer(old self, other)
+      or (other == station and confirms and @has(station, :confirmed))
+      or (other == station
+        and old @holds(station, session)
+        and message == :ready(@round)
+        and @has(station, :ready))
+  }
+
+  // **Progress.** A timely answer is recorded, and the last READY starts the verification.
+  claim if confirms { @has(station, :confirmed) }
+  claim if readies {
+    @has(station, :ready)
+      and (@phase is :verifying)
+        == every other: Station { other == station or old @has(other, :ready) }
+  }
+
+  // **Trouble.** A withdrawal or a timeout ends the round, and nothing else does.
+  claim (@round != old @round) == (withdraws or old @is_overdue(now))
+  claim if withdraws { @started_over(old self) }
+
+  // One station's messages can't hide another's silence.
+  claim every other: Station {
+    other == station
+      or @seats[Int(other)] is none
+      or @seats[Int(other)]?.heard_at == old @seats[Int(other)]?.heard_at
+  }
+
   @apply_timeouts(now)
   if not @is_seated(station, session) { return :unseated }
   if edit @seats[Int(station)] is some(seat) { seat.heard_at = now }
@@ -153,12 +260,17 @@ pub fn Barrier.hear(
 // Gives up a decision whose commit certainly wasn't saved. Saving it later would resume production
 // on confirmations that have gone stale, so the stations verify again.
 pub fn Barrier.reopen(edit self, now: MonotonicTime) {
+  claim @started_over(old self)
+
   @apply_timeouts(now)
   @restart(:not_saved, Station.all, now)
 }
 
 // Records a station's answer, and moves on to the next phase if it was the last one missing.
 fn Barrier.accept(edit self, station: Station, answer: Progress, next: Phase, now: MonotonicTime) {
+  proved require (@phase, answer, next) is (:gathering, :ready, :verifying)
+    | (:verifying, :confirmed, :decided)
+
   if edit @seats[Int(station)] is some(seat) { seat.progress = answer }
   if @seats.all(place => place?.progress == answer) {
     @phase = next
@@ -178,5 +290,49 @@ fn Barrier.restart(edit self, cause: Cause, take stations: List<Station>, now: M
   @last_restart = Restart { cause, stations }
   for edit place in @seats {
     if edit place is some(seat) { seat.progress = :joined }
+  }
+}
+
+// ## Terms for the claims
+// These share no code with the rules above, so that one slip can't change both.
+
+spec fn Barrier.holds(self, station: Station, session: SessionId) -> Bool {
+  @seats[Int(station)] is some(seat) and seat.session == session
+}
+
+spec fn Barrier.has(self, station: Station, progress: Progress) -> Bool {
+  @seats[Int(station)] is some(seat) and seat.progress == progress
+}
+
+spec fn Barrier.has_answered(self, station: Station) -> Bool {
+  @has(station, :ready) or @has(station, :confirmed)
+}
+
+spec fn Barrier.is_blank(self) -> Bool {
+  @phase is :gathering and every station: Station { not @has_answered(station) }
+}
+
+spec fn Barrier.started_over(self, before: Barrier) -> Bool {
+  @round.number > before.round.number and @is_blank()
+}
+
+// Within a round, the station's answer is as it was. In a new round, it has none.
+spec fn Barrier.keeps_answer(self, before: Barrier, station: Station) -> Bool {
+  if @round != before.round { return not @has_answered(station) }
+  if @phase is :decided and not @has_answered(station) { return true }  // It may have left since.
+  @has(station, :ready) == before.has(station, :ready)
+    and @has(station, :confirmed) == before.has(station, :confirmed)
+}
+
+// An undecided round has a silent station, or its verification has run out of time.
+spec fn Barrier.is_overdue(self, now: MonotonicTime) -> Bool {
+  has_silence = any station: Station {
+    @seats[Int(station)] is some(seat) and now - seat.heard_at >= @timeouts.silence
+  }
+
+  match @phase {
+    :gathering => has_silence
+    :verifying => has_silence or now - @phase_began >= @timeouts.verify
+    :decided => false
   }
 }

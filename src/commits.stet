@@ -20,7 +20,9 @@ pub const database = saved_state.Database<State>.new()
 pub State is saved_state.Stored {
   fn rules(before: State, after: State, edit tx: saved_state.Tx) {
     commits_are_final = after.commits.all_old_rows(before.commits, _ => false)
-    tx.guard_rule("a commit is never changed or removed", commits_are_final)
+    kept_commits_are_final =
+      tx.keeps_rule("a commit is never changed or removed", commits_are_final)
+    proved require kept_commits_are_final
   }
 }
 

@@ -31,7 +31,7 @@ pub fn serve_station(edit connection: listener.Connection, name: Name, station: 
     if commits.find(name) is some(commit) { return connection.send(protocol.announcement(commit)) }
     if listener.is_draining() { fail listener.EndReason.draining }
     barrier = member.barrier() else {
-      was_silent = Clock.monotonic() >= heard_at + timeouts.silence
+      was_silent = Clock.monotonic() - heard_at >= timeouts.silence
       return connection.send(if was_silent { protocol.silent } else { "BYE replaced\n" })
     }
 
