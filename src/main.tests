@@ -434,3 +434,110 @@ test "a changeover waits for the disk, and once committed it leaves the listing"
     expect send("operator", "STATUS") == "OK 0\n"
   })
 }
+
+// ## A model
+// It's written from SPEC.md, and checks the whole server's answers to any run of steps.
+
+type Machine = m1 | m2
+type Place = Int where 0 <= it < 3  // An index into `stations`.
+
+type Step =
+  | connect(Place)
+  | disconnect(Place)
+  | withdraw(Place)
+  | ready(Place)
+  | confirm(Place)
+  | replay(Place)  // The station sends the answers of the last round that was thrown out.
+  | everyone_connects
+  | everyone_is_ready
+  | everyone_confirms
+
+data Model {
+  name: Text,
+  connected: Set<Int> = Set(),
+  ready: Set<Int> = Set(),
+  confirmed: Set<Int> = Set(),
+  round: Text = "",
+  old_round: Text = "0-0",
+}
+
+fn Model.say(self, place: Place, line: Str) {
+  if @connected.has(place) { _ = send("{@name} {stations[place]}", line) }
+}
+
+fn Model.start_over(edit self) {
+  @ready = Set()
+  @confirmed = Set()
+  @old_round = @round
+  @round = if @connected.is_empty() { "" } else { after(@round) }
+}
+
+// Takes a step against the server, and works out what should follow from it.
+fn Model.take_step(edit self, step: Step) {
+  if @confirmed.size == 3 { return }
+  match step {
+    :connect(place) => if @connected.add(place) {
+      round = round_in(join(@name, stations[place]))
+      if @round == "" { @round = round }
+    }
+    :disconnect(place) => if @connected.has(place) {
+      close("{@name} {stations[place]}")
+      wait(10ms)
+      @connected.swap_remove(place)
+      @start_over()
+    }
+    :withdraw(place) => if @connected.has(place) {
+      @say(place, "WITHDRAW")
+      @start_over()
+    }
+    :ready(place) => if @connected.has(place) {
+      @say(place, "READY {@round}")
+      @ready.add(place)
+    }
+    :confirm(place) => {
+      @say(place, "CONFIRM {@round}")
+      if @ready.size == 3 { @confirmed.add(place) }
+    }
+    :replay(place) => @say(place, "READY {@old_round}\nCONFIRM {@old_round}")
+    :everyone_connects => for place in 0..3 { @take_step(:connect(place)) }
+    :everyone_is_ready => for place in 0..3 { @take_step(:ready(place)) }
+    :everyone_confirms => for place in 0..3 { @take_step(:confirm(place)) }
+  }
+}
+
+fn Model.check_status(self) {
+  words = send("operator", "STATUS {@name}").words().map(word => copy word)
+  (phase, done) = if @ready.size == 3 { ("verifying", @confirmed) } else { ("gathering", @ready) }
+  missing = [0, 1, 2].filter(place => not done.has(place)).map(place => stations[place]).join(",")
+  if @confirmed.size == 3 {
+    expect words[3] == "committed"
+  } else {
+    expect words[3] == if @connected.is_empty() { "idle" } else { phase }
+    expect words[4] == "waiting_for={missing}"
+  }
+
+  if not @connected.is_empty() { expect words.has("round={@round}") }
+}
+
+test "two machines follow the model" (steps: List<(Machine, Step)>) {
+  set_time_limit(120s)
+  settings = ["--listen", "127.0.0.1:8090", "--silence-timeout", "1h", "--verify-timeout", "1h"]
+  scenarios.run(main, settings: settings, () => {
+    var models = Machine.all.map(machine => Model { name: machine.name })
+    for edit model in models { model.take_step(:everyone_connects) }
+    for (machine, step) in steps {
+      models[Int(machine)].take_step(step)
+      for model in models { model.check_status() }
+    }
+
+    // Whatever went before, each changeover can still commit.
+    for edit model in models {
+      for step in [Step.everyone_connects, :everyone_is_ready, :everyone_confirms] {
+        model.take_step(step)
+      }
+
+      expect model.confirmed.size == 3
+      model.check_status()
+    }
+  })
+}
