@@ -5,6 +5,7 @@
 //
 // Each of a barrier's sessions wakes at its deadlines, so one that's stuck in a write can't keep
 // the others waiting.
+import server/config
 import server/listener
 import ./barrier { Station }
 import ./changeover { Name }
@@ -19,6 +20,9 @@ pub fn serve_station(edit connection: listener.Connection, name: Name, station: 
   if commits.find(name) is some(commit) {
     return connection.send(protocol.welcome(timeouts) + protocol.announcement(commit))
   }
+
+  // Commits are kept forever. Once they fill the memory, the old outcomes can still be asked for.
+  if not config.has_memory_for_growth() { fail listener.EndReason.full }
 
   var heard_at = Clock.monotonic()
   member = floor.join(name, station, heard_at)
