@@ -305,6 +305,24 @@ test "whatever fails during a commit, every station learns the same outcome, and
   })
 }
 
+test "a shutdown during a save leaves one outcome, which lasts" {
+  with_server(() => {
+    round = join_all("m1")
+    all_but_one_confirm("m1", round)
+    set_disk_fault(:slow(each(1s, 3s, 10s)))
+    expect send("m1 temperature", "CONFIRM {round}") == "OK\n"
+    send_sigterm()
+    expect receive("m1 tool") == "BYE shutdown\n"
+
+    set_disk_fault(:ok)
+    start([])
+    outcome = announcement_in(send("again", "JOIN m1 tool"))
+    power_loss()
+    start([])
+    expect announcement_in(send("later", "JOIN m1 material")) == outcome
+  })
+}
+
 fn announcement_in(text: Str) -> Text? {
   copy text.lines().first_where(line => line.starts_with("COMMITTED"))
 }
