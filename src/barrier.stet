@@ -72,6 +72,15 @@ pub type Barrier {
       and (if @phase is :decided { old @phase is :decided })
   }
 
+  // Nothing extends a deadline, apart from a station's own message or a new phase.
+  claim every method {
+    @timeouts == old @timeouts
+      and (if @round == old @round and @phase == old @phase { @phase_began == old @phase_began })
+  }
+  claim every method except [join, hear] {
+    every station: Station { @keeps_clock(old self, station) }
+  }
+
   // A decision stands, unless it couldn't be saved.
   claim every method except [reopen, restart, accept] {
     if old @phase is :decided { @phase is :decided and @round == old @round }
@@ -157,7 +166,8 @@ pub fn Barrier.join(edit self, station: Station, session: SessionId, now: Monoto
     @round == old @round
   }
 
-  claim @holds(station, session) and not @has_answered(station)
+  claim @seats[Int(station)] == Seat { session, heard_at: now, progress: :joined }
+  claim every other: Station { other == station or @keeps_clock(old self, other) }
 
   @apply_timeouts(now)
   if @seat(station) is not none { @interrupt(:replaced, [station], now) }
@@ -230,12 +240,12 @@ pub fn Barrier.hear(
   claim (@round != old @round) == (withdraws or old @is_overdue(now))
   claim if withdraws { @started_over(old self) }
 
-  // One station's messages can't hide another's silence.
-  claim every other: Station {
-    other == station
-      or @seats[Int(other)] is none
-      or @seats[Int(other)]?.heard_at == old @seats[Int(other)]?.heard_at
-  }
+  // **Clocks.** A message is a sign of life from its speaker alone, and a phase is timed from its
+  // start.
+  claim if result is not :unseated { @seats[Int(station)]?.heard_at == now }
+  claim if is_heeded and old @phase is not :decided { result is not :unseated }
+  claim every other: Station { other == station or @keeps_clock(old self, other) }
+  claim if @phase != old @phase { @phase_began == now }
 
   @apply_timeouts(now)
   if not @is_seated(station, session) { return :unseated }
@@ -322,6 +332,14 @@ spec fn Barrier.keeps_answer(self, before: Barrier, station: Station) -> Bool {
   if @phase is :decided and not @has_answered(station) { return true }  // It may have left since.
   @has(station, :ready) == before.has(station, :ready)
     and @has(station, :confirmed) == before.has(station, :confirmed)
+}
+
+// If the station is still seated, it's the same connection, last heard at the same time.
+spec fn Barrier.keeps_clock(self, before: Barrier, station: Station) -> Bool {
+  seat = @seats[Int(station)] else return true
+  before.seats[Int(station)] is some(was)
+    and was.session == seat.session
+    and was.heard_at == seat.heard_at
 }
 
 // An undecided round has a silent station, or its verification has run out of time.
