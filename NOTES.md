@@ -14,7 +14,7 @@
 
 ## Rules that must always hold
 1. Production never resumes unless the tool, material and temperature stations each confirmed in the
-   same round, after all three were ready. If they all do so in time, it does resume.
+   same round, after all three were ready. If they all do so in time and the disk works, it resumes.
 2. If a station withdraws, disconnects or goes silent before the commit, nothing that anyone said
    before then counts.
 3. A late or repeated answer never counts toward the current round, even after a reconnection or a
@@ -24,3 +24,18 @@
    after a power failure.
 6. Trouble on one machine never restarts or commits another machine's changeover.
 7. The operator can see which stations a changeover is waiting for.
+
+## Other rules
+- Any well-formed line counts as a sign of life, even a stale answer. Part of a line doesn't.
+- An answer that's repeated in its own round gets `OK`, and counts once.
+- A line that's unknown, out of place or over 256 bytes gets `BYE bad_line`. For a station, that's a
+  disconnection. A line may end in LF or CR LF.
+- A station that reads slowly is sent only the latest ROUND, and one that stops reading goes silent.
+- While a commit is being saved, a station that joins gets no notice until the outcome is known. If
+  the disk can't say whether it was saved, nobody is told anything until it can.
+- A changeover that has no connected station and no commit is forgotten, and leaves the listing.
+- A connection that hasn't joined gets `BYE silent` after 60 seconds of silence. So does any
+  connection that takes over 30 seconds to send one line.
+- There may be 10,000 connections, or as many as fit in memory and open files. More get `BYE full`.
+- Commits are kept forever, at about 250 bytes of memory each. Once memory is 70% full, a JOIN gets
+  `BYE full`, unless its changeover has committed.

@@ -1,4 +1,103 @@
 # Mold change barrier
 
 A TCP server that lets a molding machine resume production only when its tool, material and
-temperature stations have all verified the changeover in the same round.
+temperature stations have all verified the changeover in the same round. Thousands of machines can
+be changing over at once, and commits are kept on disk.
+
+    stet build
+    tmp/main --listen 127.0.0.1:7000
+
+`--data` names the folder for the commits (`data`). `--silence-timeout` is how long a station may
+send nothing (`15s`), and `--verify-timeout` is how long the stations have to confirm (`30s`).
+There's no sign-in, so listen only on a network that you trust.
+
+## The protocol
+Each message is a line of words. A station uses one connection for one changeover. Here `>` is what
+the tool station sends:
+
+    > JOIN press-7/order-1042 tool
+    OK silence_ms=15000 verify_ms=30000
+    ROUND 5e0d5da2b183e0b8-1
+    > READY 5e0d5da2b183e0b8-1
+    OK
+    ROUND 5e0d5da2b183e0b8-2 withdrew material
+    > READY 5e0d5da2b183e0b8-2
+    OK
+    VERIFY 5e0d5da2b183e0b8-2
+    > CONFIRM 5e0d5da2b183e0b8-2
+    OK
+    COMMITTED 5e0d5da2b183e0b8-2 2027-01-06T05:48:02.419Z
+
+**Give every changeover a name of its own,** such as the machine and the work order. Whoever joins a
+name that has committed is told of that commit at once. A name is 1 to 128 letters, digits and
+`- _ . : /`, and case matters.
+
+| A station sends | Meaning |
+|-|-|
+| `JOIN name station` | Its first line. The station is `tool`, `material` or `temperature` |
+| `READY round` | It's ready. It may take as long as it needs to get there |
+| `CONFIRM round` | It was asked to verify, has checked once more, and is still ready |
+| `WITHDRAW` | It isn't ready after all. It stays joined |
+| `PING` | It's still there. Send one every third of `silence_ms`, even while verifying |
+
+Each line gets one reply, in order, unless the connection ends first. That's `OK`, or `ERR stale`
+for an answer to another round, `ERR early` for a CONFIRM before VERIFY, or `ERR too_late` for a
+WITHDRAW after the third CONFIRM, whose outcome is on its way. Notices can come between replies:
+
+| The server sends | Meaning |
+|-|-|
+| `ROUND round [cause stations]` | Nothing said so far counts. Say READY with this id when you are |
+| `VERIFY round` | All three are ready. Check again, and then CONFIRM or WITHDRAW |
+| `COMMITTED round time` | Resume production. This is final, and the connection closes |
+| `BYE reason` | The connection closes: `silent`, `replaced`, `bad_line`, `full` or `shutdown` |
+
+A round's cause is `withdrew`, `disconnected`, `silent`, `replaced` (the station joined again on
+another connection), `no_answer` (it didn't confirm in time) or `not_saved` (the server couldn't
+save the commit). If a connection ends without COMMITTED, join again to learn the outcome.
+
+## Who's holding things up
+On a connection that hasn't joined, `STATUS` lists the changeovers under way, and `STATUS name`
+shows one. The reply is `OK n` and then n lines. In bash:
+
+    exec 3<> /dev/tcp/127.0.0.1/7000
+    echo STATUS >&3; timeout 1 cat <&3
+
+    OK 1
+    press-7/order-1042 verifying waiting_for=temperature waited=12s round=5e0d5da2b183e0b8-2 tool=confirmed:1s material=confirmed:3s temperature=ready:9s last_restart=withdrew:material
+
+A changeover is `gathering`, `verifying` or `saving`, and `waited` is how long it has been so. Each
+station is `absent`, or else `joined`, `ready` or `confirmed`, with the time since its last line.
+`STATUS name` may also say `committed`, or `idle` if no station is connected. Restarts and commits
+are logged to standard error.
+
+## What's proved
+These hold for one changeover's barrier (src/barrier.stet), whatever events it's given:
+- A round is decided exactly when the last of its three confirmations comes in time, with every
+  station still joined and none silent. Nobody's confirmation counts until all three are ready.
+- The only answer that's ever recorded is the speaker's own, for the current round. A round's
+  number never goes back.
+- Before the decision, a withdrawal, a disconnection, a reconnection, a silence or a missed
+  verification deadline starts a new round, with none of the old answers. No other message does.
+- A station's silence is timed from its own last message, and the verification from its start.
+- No station can undo a decision.
+- The stations that it's said to be waiting for are exactly those whose answer is missing.
+
+It's also proved that no change to the store replaces or removes a commit.
+
+## What's only tested
+The rest is tested, mostly by running the whole server on a simulated network, disk and clock:
+- Parsing and wording lines, noticing closed connections, and waking at the deadlines.
+- That a barrier is told of each event, with the right station and time, and that a decision is
+  given up only if it certainly wasn't saved.
+- Keeping machines apart, which is also compared with a model.
+- That a decision is saved before it's announced, and that all stations learn the same outcome,
+  with a crash, a power failure or a disk fault at each step of the save.
+- That round ids differ after a restart of the server, or after everyone has left. They begin with
+  63 random bits, so a repeat is very unlikely and not impossible.
+
+test/run.stet takes 3,300 machines through the built server at once, and then kills it.
+
+## The source
+main.stet starts the server. talk.stet takes each connection, and passes it to session.stet for a
+station or status.stet for an operator, using protocol.stet's lines. floor.stet holds every
+barrier in memory, and recorder.stet saves their decisions in commits.stet's store.
