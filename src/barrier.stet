@@ -6,7 +6,6 @@
 //
 // Each method applies the timeouts before anything else, so a timer that fires late can't let a
 // silent station's confirmation count.
-import arrays
 import ./changeover { Round, Series }
 
 pub type Station = tool | material | temperature
@@ -141,6 +140,10 @@ fn Barrier.is_silent(self, place: Seat?, now: MonotonicTime) -> Bool {
   place is some(seat) and now - seat.heard_at >= @timeouts.silence
 }
 
+fn Barrier.unless_silent(self, place: Seat?, now: MonotonicTime) -> Seat? {
+  if @is_silent(place, now) { none } else { place }
+}
+
 // ## Events
 
 pub fn Barrier.apply_timeouts(edit self, now: MonotonicTime) {
@@ -149,7 +152,8 @@ pub fn Barrier.apply_timeouts(edit self, now: MonotonicTime) {
   silent = Station.all.filter(station => @is_silent(@seat(station), now))
   if not silent.is_empty() {
     @interrupt(:silent, silent, now)
-    @seats = arrays.map(@seats, place => if @is_silent(place, now) { none } else { place })
+    [first, second, third] = @seats
+    @seats = [@unless_silent(first, now), @unless_silent(second, now), @unless_silent(third, now)]
   } else if @phase is :verifying and now - @phase_began >= @timeouts.verify {
     @restart(:no_answer, @waiting_for(), now)
   }
