@@ -3,9 +3,16 @@
 ## Open questions
 - **Is a station's first "ready" thrown out too?** SPEC.md throws out "all confirmations". We take
   the safer reading: a restart discards the READYs as well, so every station reports afresh.
-- **When exactly is "the commit"?** When the server accepts the third confirmation. It's announced
-  only once it's on disk, normally milliseconds later. A withdrawal in between is told that it's too
-  late, even if a slow disk makes that gap long.
+- **When exactly is "the commit"?** When the server has accepted the third confirmation, and then
+  found nothing unread on each station's connection. It's announced only once it's on disk, normally
+  milliseconds later. A withdrawal in between is told that it's too late, even if a slow disk makes
+  that gap long.
+- **What if the server can't catch up on a station?** One that stops reading its replies, or sends
+  without any pause, may have a withdrawal waiting. So rule 2 comes before rule 1's promise to
+  resume: the commit waits, and the round restarts when a timeout runs out.
+- **When does a reconnection count, if the old connection never closed?** When the server reads the
+  new JOIN. Until then nothing says whose connection it is, and waiting for every new connection
+  would let one machine hold up all the others. So a CONFIRM that's sent just after it may win.
 - **May a changeover's name be used again?** No. A second changeover of that name couldn't be told
   from a station that reconnects, so it would be told of the old commit, and nothing would be
   verified. Stations must put something unique in the name, such as the work order.
@@ -16,7 +23,8 @@
 1. Production never resumes unless the tool, material and temperature stations each confirmed in the
    same round, after all three were ready. If they all do so in time and the disk works, it resumes.
 2. If a station withdraws, disconnects or goes silent before the commit, nothing that anyone said
-   before then counts.
+   before then counts. A withdrawal or a close that reached the server before the last confirmation
+   is before the commit, whichever the server reads first.
 3. A late or repeated answer never counts toward the current round, even after a reconnection or a
    restart of the server.
 4. A changeover commits at most once.

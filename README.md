@@ -42,7 +42,7 @@ name that has committed is told of that commit at once. A name is 1 to 128 lette
 
 Each line gets one reply, in order, unless the connection ends first. That's `OK`, or `ERR stale`
 for an answer to another round, `ERR early` for a CONFIRM before VERIFY, or `ERR too_late` for a
-WITHDRAW after the third CONFIRM, whose outcome is on its way. Notices can come between replies:
+WITHDRAW after the round was decided, whose outcome is on its way. Notices can come between replies:
 
 | The server sends | Meaning |
 |-|-|
@@ -52,8 +52,16 @@ WITHDRAW after the third CONFIRM, whose outcome is on its way. Notices can come 
 | `BYE reason` | The connection closes: `silent`, `replaced`, `bad_line`, `full` or `shutdown` |
 
 A round's cause is `withdrew`, `disconnected`, `silent`, `replaced` (the station joined again on
-another connection), `no_answer` (it didn't confirm in time) or `not_saved` (the server couldn't
-save the commit). If a connection ends without COMMITTED, join again to learn the outcome.
+another connection), `no_answer` (it didn't confirm in time, or couldn't be caught up on) or
+`not_saved` (the server couldn't save the commit). If a connection ends without COMMITTED, join
+again to learn the outcome.
+
+**The order of lines.** One station's lines count in the order that it sent them, and different
+stations' in the order that the server reads them, which may not be the order in which they arrived.
+So after the third CONFIRM the server catches up: it decides the round only once it has found nothing
+unread on each of the three connections. A WITHDRAW or a close that reached the server before that
+CONFIRM always stops the commit. A later one either stops it or is too late. A JOIN on a new
+connection counts only once it's read.
 
 ## Who's holding things up
 On a connection that hasn't joined, `STATUS` lists the changeovers under way, and `STATUS name`
@@ -65,15 +73,17 @@ shows one. The reply is `OK n` and then n lines. In bash:
     OK 1
     press-7/order-1042 verifying waiting_for=temperature waited=12s round=5e0d5da2b183e0b8-2 tool=confirmed:1s material=confirmed:3s temperature=ready:9s last_restart=withdrew:material
 
-A changeover is `gathering`, `verifying` or `saving`, and `waited` is how long it has been so. Each
-station is `absent`, or else `joined`, `ready` or `confirmed`, with the time since its last line.
+A changeover is `gathering`, `verifying`, `catching_up` or `saving`, and `waited` is how long it has
+been so. Each station is `absent`, or else `joined`, `ready` or `confirmed`, with the time since its
+last line.
 `STATUS name` may also say `committed`, or `idle` if no station is connected. Restarts and commits
 are logged to standard error.
 
 ## What's proved
 These hold for one changeover's barrier (src/barrier.stet), whatever events it's given:
-- A round is decided exactly when the last of its three confirmations comes in time, with every
-  station still joined and none silent. Nobody's confirmation counts until all three are ready.
+- A round is decided exactly when its three confirmations have come in time, and each connection has
+  then been caught up on in time, with every station still joined and none silent. Nobody's
+  confirmation counts until all three are ready.
 - The only answer that's ever recorded is the speaker's own, for the current round. A round's
   number never goes back.
 - Before the decision, a withdrawal, a disconnection, a reconnection, a silence or a missed

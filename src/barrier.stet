@@ -1,8 +1,10 @@
 // The barrier of one changeover. Its rules never wait and use no ports, and other modules can
 // change it only through its methods.
 //
-// A round first gathers a READY from every station, and then a CONFIRM from every station, which
-// decides it. Any trouble before that starts a new round from nothing.
+// A round first gathers a READY from every station, and then a CONFIRM from every station. Lines on
+// different connections are read in no set order, so a withdrawal that came before the last CONFIRM
+// may still be unread. The round is decided only once the server has caught up on all three
+// connections. Any trouble before that starts a new round from nothing.
 //
 // Each method applies the timeouts before anything else, so a timer that fires late can't let a
 // silent station's confirmation count.
@@ -15,17 +17,22 @@ pub type SessionId = distinct Int
 
 pub data Timeouts {
   silence: Duration,  // A station that sends nothing for this long loses its seat.
-  verify: Duration,   // The stations have this long to confirm, once they've been asked.
+  verify: Duration,   // The stations have this long to confirm, and then the server to catch up.
 }
 
 // What a station has said in the current round.
 pub type Progress = joined | ready | confirmed
 
 // The place of a station that's connected.
-pub data Seat { session: SessionId, heard_at: MonotonicTime, progress: Progress = :joined }
+pub data Seat {
+  session: SessionId,
+  heard_at: MonotonicTime,
+  progress: Progress = :joined,
+  is_caught_up: Bool = false,  // Its connection has had nothing unread since the last CONFIRM.
+}
 
 // Once a round is decided, its commit is being saved, and no station can undo it.
-pub type Phase = gathering | verifying | decided
+pub type Phase = gathering | verifying | catching_up | decided
 
 pub type Cause = withdrew | disconnected | replaced | silent | no_answer | not_saved
 pub data Restart { cause: Cause, stations: List<Station> }
@@ -60,15 +67,29 @@ pub type Barrier {
     every station: Station { @has_answered(station) }
   }
 
+  // Catching up only counts once all three have confirmed.
+  claim if @phase is :gathering | :verifying {
+    every station: Station { not @has_caught_up(station) }
+  }
+  claim if @phase is :catching_up {
+    every station: Station { @has(station, :confirmed) }
+  }
+
   // A round never comes back.
   claim every method {
     @round.series == old @round.series and @round.number >= old @round.number
   }
 
-  // Only a station's own message can give an answer or decide a round.
+  // Only a station's own message can give an answer.
   claim every method except [hear, accept] {
-    (every station: Station { @keeps_answer(old self, station) })
-      and (if @phase is :decided { old @phase is :decided })
+    every station: Station { @keeps_answer(old self, station) }
+  }
+
+  // Only catching up can decide a round.
+  claim every method except [catch_up] {
+    (every station: Station {
+      if @has_caught_up(station) { old @has_caught_up(station) }
+    }) and (if @phase is :decided { old @phase is :decided })
   }
 
   // Nothing extends a deadline, apart from a station's own message or a new phase.
@@ -114,6 +135,7 @@ pub fn Barrier.waiting_for(self) -> List<Station> {
     result.has(station) == match @phase {
       :gathering => not @has_answered(station)
       :verifying => not @has(station, :confirmed)
+      :catching_up => not @has_caught_up(station)
       :decided => false
     }
   }
@@ -121,6 +143,7 @@ pub fn Barrier.waiting_for(self) -> List<Station> {
   match @phase {
     :gathering => Station.all.filter(station => @seat(station)?.progress != :ready)
     :verifying => Station.all.filter(station => @seat(station)?.progress != :confirmed)
+    :catching_up => Station.all.filter(station => @seat(station)?.is_caught_up != true)
     :decided => []
   }
 }
@@ -128,13 +151,15 @@ pub fn Barrier.waiting_for(self) -> List<Station> {
 // Returns the first time at which `apply_timeouts` would do something.
 pub fn Barrier.next_deadline(self) -> MonotonicTime {
   var deadline = MonotonicTime.distant_future()
-  if @phase is :verifying { deadline = @phase_began + @timeouts.verify }
+  if @is_timed() { deadline = @phase_began + @timeouts.verify }
   for place in @seats {
     if place is some(seat) { deadline = min(deadline, seat.heard_at + @timeouts.silence) }
   }
 
   deadline
 }
+
+fn Barrier.is_timed(self) -> Bool { @phase is :verifying | :catching_up }
 
 fn Barrier.is_silent(self, place: Seat?, now: MonotonicTime) -> Bool {
   place is some(seat) and now - seat.heard_at >= @timeouts.silence
@@ -154,7 +179,7 @@ pub fn Barrier.apply_timeouts(edit self, now: MonotonicTime) {
     @interrupt(:silent, silent, now)
     [first, second, third] = @seats
     @seats = [@unless_silent(first, now), @unless_silent(second, now), @unless_silent(third, now)]
-  } else if @phase is :verifying and now - @phase_began >= @timeouts.verify {
+  } else if @is_timed() and now - @phase_began >= @timeouts.verify {
     @restart(:no_answer, @waiting_for(), now)
   }
 }
@@ -208,19 +233,10 @@ pub fn Barrier.hear(
   spec readies = is_heeded and old @phase is :gathering and message == :ready(old @round)
   spec confirms = is_heeded and old @phase is :verifying and message == :confirm(old @round)
 
-  // **Deciding.** A round is decided exactly when the last of its three confirmations comes in
+  // **Confirming.** Catching up begins exactly when the last of the three confirmations comes in
   // time.
-  claim (@phase is :decided and old @phase is not :decided)
+  claim (@phase is :catching_up and old @phase is not :catching_up)
     == (confirms and every other: Station { other == station or old @has(other, :confirmed) })
-
-  // Production never resumes on the word of a station that's gone, or hasn't been heard lately.
-  claim if @phase is :decided and old @phase is not :decided {
-    every place in @seats {
-      place is some(seat)
-        and seat.progress is :confirmed
-        and (seat.heard_at == now or now - seat.heard_at < @timeouts.silence)
-    }
-  }
 
   // **Answers.** The only new answer is the speaker's own, and it names the current round.
   claim every other: Station {
@@ -260,8 +276,8 @@ pub fn Barrier.hear(
     :ready(_) => if @phase is :gathering { @accept(station, :ready, :verifying, now) }
     :confirm(_) => match @phase {
       :gathering => return :early
-      :verifying => @accept(station, :confirmed, :decided, now)
-      :decided => {}
+      :verifying => @accept(station, :confirmed, :catching_up, now)
+      :catching_up | :decided => {}
     }
     :withdraw if @phase is :decided => return :too_late
     :withdraw => @restart(:withdrew, [station], now)
@@ -269,6 +285,41 @@ pub fn Barrier.hear(
   }
 
   :ok
+}
+
+// Records that everything that has arrived on the station's connection has been heard. This isn't a
+// message from the station, so it's no sign of life.
+pub fn Barrier.catch_up(edit self, station: Station, session: SessionId, now: MonotonicTime) {
+  spec counts =
+    old @phase is :catching_up and old @holds(station, session) and not old @is_overdue(now)
+
+  // A round is decided exactly when the last of its three connections is caught up on in time.
+  claim (@phase is :decided and old @phase is not :decided)
+    == (counts and every other: Station { other == station or old @has_caught_up(other) })
+
+  // Production never resumes on the word of a station that's gone, or hasn't been heard lately.
+  claim if @phase is :decided and old @phase is not :decided {
+    every place in @seats {
+      place is some(seat)
+        and seat.progress is :confirmed
+        and now - seat.heard_at < @timeouts.silence
+    }
+  }
+
+  claim if counts { @has_caught_up(station) }
+  claim every other: Station {
+    if @has_caught_up(other) { old @has_caught_up(other) or (other == station and counts) }
+  }
+
+  claim if old @is_overdue(now) { @started_over(old self) } else { @round == old @round }
+
+  @apply_timeouts(now)
+  if @phase is not :catching_up or not @is_seated(station, session) { return }
+  if edit @seats[Int(station)] is some(seat) { seat.is_caught_up = true }
+  if @seats.all(place => place?.is_caught_up == true) {
+    @phase = :decided
+    @phase_began = now
+  }
 }
 
 // Gives up a decision whose commit certainly wasn't saved. Saving it later would resume production
@@ -283,7 +334,7 @@ pub fn Barrier.reopen(edit self, now: MonotonicTime) {
 // Records a station's answer, and moves on to the next phase if it was the last one missing.
 fn Barrier.accept(edit self, station: Station, answer: Progress, next: Phase, now: MonotonicTime) {
   proved require (@phase, answer, next) is (:gathering, :ready, :verifying)
-    | (:verifying, :confirmed, :decided)
+    | (:verifying, :confirmed, :catching_up)
 
   if edit @seats[Int(station)] is some(seat) { seat.progress = answer }
   if @seats.all(place => place?.progress == answer) {
@@ -303,7 +354,10 @@ fn Barrier.restart(edit self, cause: Cause, take stations: List<Station>, now: M
   @phase_began = now
   @last_restart = Restart { cause, stations }
   for edit place in @seats {
-    if edit place is some(seat) { seat.progress = :joined }
+    if edit place is some(seat) {
+      seat.progress = :joined
+      seat.is_caught_up = false
+    }
   }
 }
 
@@ -320,6 +374,10 @@ spec fn Barrier.has(self, station: Station, progress: Progress) -> Bool {
 
 spec fn Barrier.has_answered(self, station: Station) -> Bool {
   @has(station, :ready) or @has(station, :confirmed)
+}
+
+spec fn Barrier.has_caught_up(self, station: Station) -> Bool {
+  @seats[Int(station)] is some(seat) and seat.is_caught_up
 }
 
 spec fn Barrier.is_blank(self) -> Bool {
@@ -346,7 +404,7 @@ spec fn Barrier.keeps_clock(self, before: Barrier, station: Station) -> Bool {
     and was.heard_at == seat.heard_at
 }
 
-// An undecided round has a silent station, or its verification has run out of time.
+// An undecided round has a silent station, or its verifying or catching up has run out of time.
 spec fn Barrier.is_overdue(self, now: MonotonicTime) -> Bool {
   has_silence = any station: Station {
     @seats[Int(station)] is some(seat) and now - seat.heard_at >= @timeouts.silence
@@ -354,7 +412,7 @@ spec fn Barrier.is_overdue(self, now: MonotonicTime) -> Bool {
 
   match @phase {
     :gathering => has_silence
-    :verifying => has_silence or now - @phase_began >= @timeouts.verify
+    :verifying | :catching_up => has_silence or now - @phase_began >= @timeouts.verify
     :decided => false
   }
 }

@@ -10,13 +10,18 @@ fn Barrier.say(edit self, station: Station, message: Message, time: Duration = 0
   @hear(station, first_session(station), message, at(time))
 }
 
-// Returns a barrier with every station seated, after this many of a round's six answers.
-fn after_answers(count: Int) -> Barrier {
+// Returns a barrier with every station seated, after this many of a round's nine steps: three
+// READYs, three CONFIRMs, and catching up on each connection.
+fn after_steps(count: Int) -> Barrier {
   var barrier = Barrier(7, timeouts, at(0s))
   for station in Station.all { barrier.join(station, first_session(station), at(0s)) }
   for index in 0..count {
-    answer: Message = if index < 3 { :ready(round(1)) } else { :confirm(round(1)) }
-    expect barrier.say(Station.all[index % 3], answer) == :ok
+    station = Station.all[index % 3]
+    match index / 3 {
+      0 => expect barrier.say(station, :ready(round(1))) == :ok
+      1 => expect barrier.say(station, :confirm(round(1))) == :ok
+      else => barrier.catch_up(station, first_session(station), at(0s))
+    }
   }
 
   barrier
@@ -26,7 +31,7 @@ fn Barrier.has_no_answers(self) -> Bool {
   @phase is :gathering and @seats.all(place => (place?.progress else :joined) is :joined)
 }
 
-test "a round is verified after three READYs, and decided after three CONFIRMs" {
+test "a round is verified after three READYs, and decided after three CONFIRMs and catching up" {
   phases: List<Phase> = [
     :gathering,
     :gathering,
@@ -34,13 +39,16 @@ test "a round is verified after three READYs, and decided after three CONFIRMs" 
     :verifying,
     :verifying,
     :verifying,
+    :catching_up,
+    :catching_up,
+    :catching_up,
     :decided,
   ]
-  expect List.filled_by(7, count => after_answers(count).phase) == phases
+  expect List.filled_by(10, count => after_steps(count).phase) == phases
 }
 
 test "a withdrawal, a disconnection or a second connection throws out every answer" {
-  var barrier = after_answers(each(0..6))
+  var barrier = after_steps(each(0..9))
   station = each(Station.all)
   cause = each(Cause.withdrew, Cause.disconnected, Cause.replaced)
   match cause {
@@ -54,7 +62,7 @@ test "a withdrawal, a disconnection or a second connection throws out every answ
 }
 
 test "an answer for another round changes nothing" {
-  before = after_answers(each(0..=6))
+  before = after_steps(each(0..=9))
   other = each(round(0), round(2), Round { series: 8, number: 1 })
   var barrier = copy before
   expect barrier.say(each(Station.all), each(Message.ready(other), :confirm(other))) == :stale
@@ -62,19 +70,19 @@ test "an answer for another round changes nothing" {
 }
 
 test "a repeated answer counts once" {
-  var barrier = after_answers(5)
+  var barrier = after_steps(5)
   expect barrier.say(:tool, each(Message.ready(round(1)), :confirm(round(1)))) == :ok
-  expect barrier == after_answers(5)
+  expect barrier == after_steps(5)
 }
 
 test "a station can't confirm before everyone is ready" {
-  var barrier = after_answers(2)
+  var barrier = after_steps(2)
   expect barrier.say(each(Station.all), :confirm(round(1))) == :early
-  expect barrier == after_answers(2)
+  expect barrier == after_steps(2)
 }
 
 test "a replaced connection can neither answer nor disconnect the station" {
-  var barrier = after_answers(0)
+  var barrier = after_steps(0)
   barrier.join(:tool, SessionId(9), at(0s))
   before = copy barrier
   expect barrier.say(:tool, :ready(round(2))) == :unseated
@@ -83,7 +91,7 @@ test "a replaced connection can neither answer nor disconnect the station" {
 }
 
 test "no station can undo a decision" {
-  var barrier = after_answers(6)
+  var barrier = after_steps(9)
   expect barrier.say(:tool, :withdraw) == :too_late
   barrier.leave(:material, first_session(:material), at(0s))
   barrier.join(:temperature, SessionId(9), at(0s))
@@ -91,20 +99,24 @@ test "no station can undo a decision" {
 }
 
 test "a decision that wasn't saved is verified again" {
-  expect after_answers(5).decision() is none
-  var barrier = after_answers(6)
+  expect after_steps(each(0..9)).decision() is none
+  var barrier = after_steps(9)
   expect barrier.decision()?.round == round(1)
   barrier.reopen(at(0s))
   expect barrier.round == round(2) and barrier.has_no_answers() and barrier.decision() is none
 }
 
 test "a silent station's confirmation stops counting on time, with no timer" {
-  var barrier = after_answers(5)
+  var barrier = after_steps(5)
   for station in [Station.material, :temperature] { expect barrier.say(station, :ping, 10s) == :ok }
   expect barrier.next_deadline() == at(15s)
 
   var in_time = copy barrier
   expect in_time.say(:temperature, :confirm(round(1)), 15s - 1us) == :ok
+  for station in Station.all {
+    in_time.catch_up(station, first_session(station), at(15s - 1us))
+  }
+
   expect in_time.phase is :decided
 
   expect barrier.say(:temperature, :confirm(round(1)), 15s) == :stale
@@ -117,13 +129,13 @@ fn Barrier.all_ping(edit self, time: Duration) {
 }
 
 test "a station may take any time to get ready, as long as it pings" {
-  var barrier = after_answers(2)
+  var barrier = after_steps(2)
   for count in 1..=1000 { barrier.all_ping(10s * count) }
   expect barrier.round == round(1) and barrier.waiting_for() == [:temperature]
 }
 
 test "stations that ping but don't confirm in time restart the round, and keep their seats" {
-  var barrier = after_answers(4)
+  var barrier = after_steps(4)
   for time in [10s, 20s, 30s - 1us] { barrier.all_ping(time) }
   expect barrier.phase is :verifying and barrier.next_deadline() == at(30s)
 
@@ -133,9 +145,26 @@ test "stations that ping but don't confirm in time restart the round, and keep t
   barrier.all_ping(30s)
 }
 
+test "catching up counts only after the last CONFIRM, and only for the station's own connection" {
+  (count, session) = each((5, first_session(:tool)), (6, SessionId(9)))
+  var barrier = after_steps(count)
+  barrier.catch_up(:tool, session, at(0s))
+  expect barrier == after_steps(count)
+}
+
+test "a connection that's never caught up on restarts the round" {
+  var barrier = after_steps(8)
+  for time in [10s, 20s, 30s - 1us] { barrier.all_ping(time) }
+  expect barrier.waiting_for() == [:temperature] and barrier.next_deadline() == at(30s)
+
+  barrier.catch_up(:temperature, first_session(:temperature), at(30s))
+  expect barrier.last_restart == Restart { cause: :no_answer, stations: [:temperature] }
+  expect barrier.has_no_answers()
+}
+
 test "a barrier is abandoned once everyone has gone silent, unless it has a decision to save" {
-  count = each(0..=6)
-  var barrier = after_answers(count)
+  count = each(0..=9)
+  var barrier = after_steps(count)
   barrier.apply_timeouts(at(1h))
-  expect barrier.is_abandoned() == (count < 6)
+  expect barrier.is_abandoned() == (count < 9)
 }

@@ -121,6 +121,22 @@ pub fn Member.say(self, message: Message, now: MonotonicTime) -> Reply {
   reply else :unseated
 }
 
+// Whether the round can't be decided until this connection's unread input has been heard.
+pub fn Member.must_catch_up(self, barrier: Barrier) -> Bool {
+  barrier.phase is :catching_up and barrier.waiting_for().has(@station)
+}
+
+pub fn Member.catch_up(self, now: MonotonicTime) {
+  _ = shared_state.change(
+    Floor,
+    (state, tx) => state.update(
+      edit tx,
+      @name,
+      barrier => barrier.catch_up(@station, @session, now),
+    ),
+  )
+}
+
 // Returns the changeover's barrier, unless this connection has lost its seat there.
 pub fn Member.barrier(self) -> Barrier? {
   barrier = try find(@name)

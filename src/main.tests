@@ -1,8 +1,9 @@
 // These tests run the real main on a simulated network, disk and clock.
+import net
 import tasks
 import server/scenarios {
-  checkpoint, close, run_command, write_bytes_until, kill, power_loss, send_sigterm, set_disk_fault,
-  start, wait, write_bytes,
+  checkpoint, close, main_host, run_command, write_bytes_until, kill, power_loss, send_sigterm,
+  set_disk_fault, start, wait, write_bytes,
 }
 
 with scenarios
@@ -361,6 +362,93 @@ test "two machines whose stations all confirm at once each commit their own roun
     for i, reply in replies {
       expect reply.starts_with("OK\nCOMMITTED {rounds[i / 3]} ") and reply == replies[i / 3 * 3]
     }
+  })
+}
+
+// ## A server that's held up
+// It finds lines waiting on several connections at once, and may come to them in any order.
+
+// Sends lines without waiting for a reply.
+fn send_only(connection: Str, lines: Str) {
+  expect write_bytes(connection, lines, 1ms).bytes().is_empty()
+}
+
+// Returns what arrives next, however long the server is held up.
+fn receive_after_pause(connection: Str) -> Text {
+  write_bytes(connection, "", 5s).bytes().utf8_lossy()
+}
+
+test "trouble that reached the server before the last confirmation stops the commit" {
+  with_server(() => {
+    first = join_all("m1")
+    all_but_one_confirm("m1", first)
+    backlog = "PING\n".repeat(each(0, 2000))
+    (trouble, cause) =
+      each(("WITHDRAW\n", "withdrew"), ("OOPS\n", "disconnected"), ("", "disconnected"))
+
+    main_host().pause(1s)
+    send_only("m1 temperature", "PING\n")  // This puts its connection first in line.
+    send_only("m1 tool", backlog + trouble)
+    if trouble == "" { close("m1 tool") }
+    wait(50ms)
+    send_only("m1 temperature", "CONFIRM {first}\n")
+
+    heard = simulate(only: [], () => receive_after_pause("m1 material"))
+    expect heard == "ROUND {after(first)} {cause} tool\n"
+  })
+}
+
+test "a withdrawal stops the commit even if the CONFIRM ahead of it is the last to be read" {
+  with_server(() => {
+    first = join_all("m1")
+    all_ready("m1", first)
+    expect send("m1 material", "CONFIRM {first}") == "OK\n"
+
+    main_host().pause(1s)
+    send_only("m1 temperature", "PING\n")
+    send_only("m1 tool", "CONFIRM {first}\nWITHDRAW\n")
+    wait(50ms)
+    send_only("m1 temperature", "CONFIRM {first}\n")
+
+    heard = simulate(only: [], () => receive_after_pause("m1 material"))
+    expect heard == "ROUND {after(first)} withdrew tool\n"
+  })
+}
+
+test "harmless lines, or part of one, don't stop the commit" {
+  with_server(() => {
+    round = join_all("m1")
+    all_but_one_confirm("m1", round)
+
+    main_host().pause(1s)
+    send_only("m1 temperature", "PING\n")
+    send_only("m1 tool", each("PING\n".repeat(2000), "READY 0-0\n", "PI", "PING\nPI"))
+    send_only("m1 temperature", "CONFIRM {round}\n")
+
+    heard = simulate(only: [], () => receive_after_pause("m1 material"))
+    expect heard.starts_with("COMMITTED {round} ")
+  })
+}
+
+test "a withdrawal that's stuck behind unread replies stops the commit" {
+  with_server(() => {
+    first = round_in(join("m1", "material"))
+    _ = join("m1", "temperature")
+    for station in ["material", "temperature"] { _ = send("m1 {station}", "READY {first}") }
+
+    // The tool has a bare socket, since `send` would read its replies.
+    tool = net.connect("127.0.0.1", scenarios.port)
+    tool.add("JOIN m1 tool\nREADY {first}\nCONFIRM {first}\n")
+    tool.add("READY 0-0\n".repeat(10_000) + "WITHDRAW\n")
+    wait(1s)
+    for station in ["material", "temperature"] {
+      expect send("m1 {station}", "CONFIRM {first}") == "VERIFY {first}\nOK\n"
+    }
+
+    expect send("operator", "STATUS m1").starts_with("OK 1\nm1 catching_up waiting_for=tool ")
+    _ = tool.next()
+    _ = tool.next()
+    expect receive("m1 material") == "ROUND {after(first)} withdrew tool\n"
   })
 }
 

@@ -44,7 +44,7 @@ pub fn prompt(barrier: Barrier) -> Text {
       "ROUND {round} {restart.cause.name} {station_list(restart.stations)}\n"
     }
     :verifying => "VERIFY {round}\n"
-    :decided => ""
+    :catching_up | :decided => ""
   }
 }
 

@@ -5,6 +5,7 @@
 //
 // Each of a barrier's sessions wakes at its deadlines, so one that's stuck in a write can't keep
 // the others waiting.
+import net
 import server/config
 import server/listener
 import ./barrier { Station }
@@ -52,6 +53,12 @@ pub fn serve_station(edit connection: listener.Connection, name: Name, station: 
       continue
     }
 
+    // Nothing waits between looking at the barrier, at the connection and telling the barrier.
+    if member.must_catch_up(barrier) and not has_unread_input(connection) {
+      member.catch_up(Clock.monotonic())
+      continue
+    }
+
     line = next_line(edit connection, member, prompt, time_left) else continue
     message = protocol.parse_message(line) else return connection.send(protocol.bad_line)
     now = Clock.monotonic()
@@ -79,10 +86,15 @@ fn next_line(
     timeout,
     () => member.barrier().map(protocol.prompt) != prompt,
   )
-  if event is not :input { return none }
-
-  // Only read what won't wait: a whole line, or more than the longest line and its CR.
-  input = connection.buffered()
-  if not input.has('\n') and input.size <= protocol.max_line_size + 1 { return none }
+  if event is not :input or not holds_line(connection.buffered()) { return none }
   connection.read_line(protocol.max_line_size)
+}
+
+// Whether a line can be read from this without waiting: it has a whole one, or more than the
+// longest line and its CR.
+fn holds_line(input: [u8]) -> Bool { input.has('\n') or input.size > protocol.max_line_size + 1 }
+
+// Whether a line, or the end of the connection, may have reached this machine and not been heard.
+fn has_unread_input(connection: listener.Connection) -> Bool {
+  holds_line(connection.buffered()) or Net.peek(connection.socket) is not :quiet
 }

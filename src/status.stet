@@ -31,7 +31,7 @@ pub fn of_one(name: Name) -> Text {
 
 fn describe(barrier: Barrier, now: MonotonicTime) -> Text {
   var line = match barrier.phase {
-    :gathering | :verifying =>
+    :gathering | :verifying | :catching_up =>
       "{barrier.phase.name} waiting_for={station_list(barrier.waiting_for())}"
     :decided => "saving waiting_for=disk"
   }
