@@ -106,6 +106,7 @@ The rest is tested, mostly by running the whole server on a simulated network, d
   63 random bits, so a repeat is very unlikely and not impossible.
 
 test/run.stet takes 3,300 machines through the built server at once, and then kills it.
+test/held_up.stet pauses the built server while a withdrawal or a close races the last CONFIRM.
 
 ## The source
 main.stet starts the server. talk.stet takes each connection, and passes it to session.stet for a
