@@ -89,6 +89,11 @@ These hold for one changeover's barrier (src/barrier.stet), whatever events it's
 - Before the decision, a withdrawal, a disconnection, a reconnection, a silence or a missed
   verification deadline starts a new round, with none of the old answers. No other message does.
 - A station's silence is timed from its own last message, and the verification from its start.
+- A station loses its seat exactly when it has been silent for the timeout, leaves or is replaced.
+  The others keep theirs.
+- The barrier's next deadline is exactly the first moment at which a timeout applies.
+- `OK` to a WITHDRAW means that the round is over, and `OK` to an answer in an undecided round means
+  that it stands. Each `ERR` is chosen exactly when the protocol says.
 - No station can undo a decision.
 - The stations that it's said to be waiting for are exactly those whose answer is missing.
 

@@ -107,7 +107,7 @@ pub type Barrier {
   }
 
 pub fn Barrier.new(series: Series, timeouts: Timeouts, now: MonotonicTime) -> Barrier {
-  claim result.is_blank()
+  claim result.is_blank() and result.is_empty() and result.timeouts == timeouts
 
   Barrier { timeouts, round: Round { series, number: 1 }, phase_began: now }
 }
@@ -126,6 +126,8 @@ pub fn Barrier.decision(self) -> Decision? {
 
 // Whether nobody is connected and there's nothing to save, so that the barrier can be forgotten.
 pub fn Barrier.is_abandoned(self) -> Bool {
+  claim result == (@is_empty() and @phase is not :decided)
+
   @phase is not :decided and @seats.all(place => place is none)
 }
 
@@ -150,6 +152,12 @@ pub fn Barrier.waiting_for(self) -> List<Station> {
 
 // Returns the first time at which `apply_timeouts` would do something.
 pub fn Barrier.next_deadline(self) -> MonotonicTime {
+  // A session that sleeps until then misses no timeout, and doesn't wake for nothing. The clock's
+  // last instant is left out, since it stands for "never".
+  claim every now: MonotonicTime {
+    if now < MonotonicTime.distant_future() { (now >= result) == @has_timeout(now) }
+  }
+
   var deadline = MonotonicTime.distant_future()
   if @is_timed() { deadline = @phase_began + @timeouts.verify }
   for place in @seats {
@@ -173,6 +181,11 @@ fn Barrier.unless_silent(self, place: Seat?, now: MonotonicTime) -> Seat? {
 
 pub fn Barrier.apply_timeouts(edit self, now: MonotonicTime) {
   claim if old @is_overdue(now) { @started_over(old self) } else { @round == old @round }
+  claim every station: Station { @stays_unless_silent(old self, station, now) }
+
+  // It does nothing early, and leaves nothing for a second call, so a session can't spin on it.
+  claim if not old @has_timeout(now) { self == old self }
+  claim not @has_timeout(now)
 
   silent = Station.all.filter(station => @is_silent(@seat(station), now))
   if not silent.is_empty() {
@@ -197,6 +210,9 @@ pub fn Barrier.join(edit self, station: Station, session: SessionId, now: Monoto
 
   claim @seats[Int(station)] == Seat { session, heard_at: now, progress: :joined }
   claim every other: Station { other == station or @keeps_clock(old self, other) }
+  claim every other: Station {
+    other == station or @stays_unless_silent(old self, other, now)
+  }
 
   @apply_timeouts(now)
   if @seat(station) is not none { @interrupt(:replaced, [station], now) }
@@ -213,6 +229,10 @@ pub fn Barrier.leave(edit self, station: Station, session: SessionId, now: Monot
   }
 
   claim not @holds(station, session)
+  claim every other: Station {
+    (other == station and old @holds(station, session))
+      or @stays_unless_silent(old self, other, now)
+  }
 
   @apply_timeouts(now)
   if not @is_seated(station, session) { return }
@@ -228,6 +248,7 @@ pub fn Barrier.hear(
   now: MonotonicTime,
 ) -> Reply {
   spec is_heeded = old @holds(station, session) and not old @is_overdue(now)
+  spec is_speaker = old @holds(station, session) and not old @has_gone_silent(station, now)
   spec withdraws =
     message is :withdraw and old @phase is not :decided and old @holds(station, session)
   spec readies = is_heeded and old @phase is :gathering and message == :ready(old @round)
@@ -260,11 +281,31 @@ pub fn Barrier.hear(
   claim (@round != old @round) == (withdraws or old @is_overdue(now))
   claim if withdraws { @started_over(old self) }
 
+  // **Replies.** Each refusal is given exactly when README.md says, and all else gets OK.
+  claim (result is :unseated) == not is_speaker
+  claim (result is :stale)
+    == (is_speaker and message is :ready(named) | :confirm(named) and named != @round)
+  claim (result is :early) == (is_speaker and message == :confirm(@round) and @phase is :gathering)
+  claim (result is :too_late) == (is_speaker and message is :withdraw and old @phase is :decided)
+
+  // A station can rely on OK: its withdrawal has ended the round, or its answer stands.
+  claim if result is :ok {
+    match message {
+      :withdraw => @started_over(old self)
+      :ready(_) => @has_answered(station) or old @phase is :decided
+      :confirm(_) => @has(station, :confirmed) or old @phase is :decided
+      :ping => true
+    }
+  }
+
+  // **Seats.** No message costs anyone a seat, or saves one that has gone silent.
+  claim every other: Station { @stays_unless_silent(old self, other, now) }
+
   // **Clocks.** A message is a sign of life from its speaker alone, and a phase is timed from its
   // start.
   claim if result is not :unseated { @seats[Int(station)]?.heard_at == now }
-  claim if is_heeded and old @phase is not :decided { result is not :unseated }
   claim every other: Station { other == station or @keeps_clock(old self, other) }
+  claim is_speaker or @keeps_clock(old self, station)
   claim if @phase != old @phase { @phase_began == now }
 
   @apply_timeouts(now)
@@ -312,6 +353,7 @@ pub fn Barrier.catch_up(edit self, station: Station, session: SessionId, now: Mo
   }
 
   claim if old @is_overdue(now) { @started_over(old self) } else { @round == old @round }
+  claim every other: Station { @stays_unless_silent(old self, other, now) }
 
   @apply_timeouts(now)
   if @phase is not :catching_up or not @is_seated(station, session) { return }
@@ -326,6 +368,7 @@ pub fn Barrier.catch_up(edit self, station: Station, session: SessionId, now: Mo
 // on confirmations that have gone stale, so the stations verify again.
 pub fn Barrier.reopen(edit self, now: MonotonicTime) {
   claim @started_over(old self)
+  claim every station: Station { @stays_unless_silent(old self, station, now) }
 
   @apply_timeouts(now)
   @restart(:not_saved, Station.all, now)
@@ -380,6 +423,10 @@ spec fn Barrier.has_caught_up(self, station: Station) -> Bool {
   @seats[Int(station)] is some(seat) and seat.is_caught_up
 }
 
+spec fn Barrier.is_empty(self) -> Bool {
+  every station: Station { @seats[Int(station)] is none }
+}
+
 spec fn Barrier.is_blank(self) -> Bool {
   @phase is :gathering and every station: Station { not @has_answered(station) }
 }
@@ -404,11 +451,29 @@ spec fn Barrier.keeps_clock(self, before: Barrier, station: Station) -> Bool {
     and was.heard_at == seat.heard_at
 }
 
+spec fn Barrier.has_gone_silent(self, station: Station, now: MonotonicTime) -> Bool {
+  @seats[Int(station)] is some(seat) and now - seat.heard_at >= @timeouts.silence
+}
+
+// The station has lost its seat if it had gone silent, and otherwise the same connection has it.
+spec fn Barrier.stays_unless_silent(
+  self,
+  before: Barrier,
+  station: Station,
+  now: MonotonicTime,
+) -> Bool {
+  if before.has_gone_silent(station, now) { return @seats[Int(station)] is none }
+  @seats[Int(station)]?.session == before.seats[Int(station)]?.session
+}
+
+// There's a round to restart, or a silent station to unseat, which goes for a decided round too.
+spec fn Barrier.has_timeout(self, now: MonotonicTime) -> Bool {
+  @is_overdue(now) or any station: Station { @has_gone_silent(station, now) }
+}
+
 // An undecided round has a silent station, or its verifying or catching up has run out of time.
 spec fn Barrier.is_overdue(self, now: MonotonicTime) -> Bool {
-  has_silence = any station: Station {
-    @seats[Int(station)] is some(seat) and now - seat.heard_at >= @timeouts.silence
-  }
+  has_silence = any station: Station { @has_gone_silent(station, now) }
 
   match @phase {
     :gathering => has_silence
