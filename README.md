@@ -97,7 +97,11 @@ These hold for one changeover's barrier (src/barrier.stet), whatever events it's
 - No station can undo a decision.
 - The stations that it's said to be waiting for are exactly those whose answer is missing.
 
-It's also proved that no change to the store replaces or removes a commit.
+These hold for the store:
+- No change replaces or removes a commit.
+- The only commit that's ever added has the name and round of a `Decision`. That can't be copied, and
+  reopening the round uses it up. That its changeover's barrier is decided is checked each time one
+  is made.
 
 ## What's only tested
 The rest is tested, mostly by running the whole server on a simulated network, disk and clock:

@@ -47,10 +47,6 @@ pub type Reply =
   | too_late  // The station withdrew after the round was decided.
   | unseated  // This connection no longer speaks for the station.
 
-// Shows that a round was decided. Only this module can make one, and a commit can't be saved
-// without it.
-pub type Decision { pub readonly round: Round }
-
 pub type Barrier {
   pub readonly timeouts: Timeouts,
   pub readonly round: Round,
@@ -116,12 +112,6 @@ pub fn Barrier.seat(self, station: Station) -> Seat? { @seats[Int(station)] }
 
 pub fn Barrier.is_seated(self, station: Station, session: SessionId) -> Bool {
   @seat(station)?.session == session
-}
-
-pub fn Barrier.decision(self) -> Decision? {
-  claim result?.round == if @phase is :decided { @round } else { none }
-
-  if @phase is :decided { Decision { round: @round } } else { none }
 }
 
 // Whether nobody is connected and there's nothing to save, so that the barrier can be forgotten.

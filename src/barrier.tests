@@ -99,11 +99,10 @@ test "no station can undo a decision" {
 }
 
 test "a decision that wasn't saved is verified again" {
-  expect after_steps(each(0..9)).decision() is none
   var barrier = after_steps(9)
-  expect barrier.decision()?.round == round(1)
+  expect barrier.phase is :decided and barrier.round == round(1)
   barrier.reopen(at(0s))
-  expect barrier.round == round(2) and barrier.has_no_answers() and barrier.decision() is none
+  expect barrier.round == round(2) and barrier.has_no_answers()
 }
 
 test "a silent station's confirmation stops counting on time, with no timer" {

@@ -3,8 +3,8 @@
 import server/rules
 import server/saved_state
 import server/store
-import ./barrier { Decision }
 import ./changeover { Name, Round }
+import ./floor { Decision }
 
 pub data Commit { round: Round, at: Moment }
 
@@ -31,11 +31,17 @@ pub fn find(name: Name) -> Commit? { database.state().commits.get(name) }
 
 // Saves the commit of a decided round, and returns once it's on disk. If this fails, the commit may
 // still have been saved, unless the failure says that it had no effect.
-pub fn save(name: Name, decision: Decision) {
+pub fn save(decision: Decision) {
   database.change(rules.no_caller(), (state, tx) => {
-    if state.commits.has(name) { return }
-    state.commits.insert(name, Commit { round: decision.round, at: tx.now })
-    tx.log_after_commit("committed {name} {decision.round.id()}")
+    // All that's added is the decided round, under its own changeover's name.
+    claim state.commits.differs_only_at(old state.commits, decision.name)
+    claim if (old state.commits).row(decision.name) is none {
+      state.commits.row(decision.name)?.round == decision.round
+    }
+
+    if state.commits.has(decision.name) { return }
+    state.commits.insert(decision.name, Commit { round: decision.round, at: tx.now })
+    tx.log_after_commit("committed {decision.name} {decision.round.id()}")
   })
 }
 
@@ -43,6 +49,8 @@ pub fn save(name: Name, decision: Decision) {
 // has, each of those is either there for `find` to see, or gone for good.
 pub fn settle() {
   database.change(rules.no_caller(), (state, tx) => {
+    claim identical(state.commits, old state.commits)
+
     tx.allow_when_full()
     state.settle_count += 1
   })

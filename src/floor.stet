@@ -2,8 +2,8 @@
 // a restart of the server disconnects every station, which throws out their answers anyway.
 import shared_state { Queue, SharedState, Table, Tx, Visitor }
 import tasks
-import ./barrier { Barrier, Decision, Message, Reply, SessionId, Station, Timeouts }
-import ./changeover { Name, Series }
+import ./barrier { Barrier, Message, Reply, SessionId, Station, Timeouts }
+import ./changeover { Name, Round, Series }
 import ./protocol
 
 const barrier_changed = tasks.Notify.new()
@@ -14,7 +14,7 @@ pub shared port Floor = SharedState<State>
 pub type State {
   timeouts: Timeouts,
   barriers: Table<Name, Barrier> = Table(),
-  to_save: Queue<(Name, Decision)> = Queue(),
+  to_save: Queue<Name> = Queue(),  // The barriers that are decided, until the recorder takes them.
   session_count: Int = 0,
 }
 
@@ -40,8 +40,8 @@ fn State.update<R: Owned>(edit self, edit tx: Tx, name: Name, change: fn(edit Ba
     tx.log_after_commit("restarted {name} {before.round.id()}: {restart.cause.name} {stations}")
   }
 
-  if before.decision() is none and barrier.decision() is some(decision) {
-    @to_save.push_back((name, decision))
+  if before.phase is not :decided and barrier.phase is :decided {
+    @to_save.push_back(name)
     tx.wake_all(round_decided)
   }
 
@@ -144,23 +144,39 @@ pub fn Member.barrier(self) -> Barrier? {
 }
 
 // ## Decisions
-// A decided barrier stays as it is until whoever took its decision calls `finish` or `reopen`.
 
-pub fn next_decision() -> tasks.Next<(Name, Decision)> {
-  round_decided.wait_for_item(
-    () => shared_state.change(Floor, (state, _) => state.to_save.pop_front())
-  )
+// The right to commit one round of one changeover. Only this module can make one, it can't be
+// copied, and `finish` and `reopen` use it up. Until then, its barrier stays decided.
+pub unique type Decision { pub readonly name: Name, pub readonly round: Round }
+
+fn State.take_decision(edit self) -> Decision? {
+  claim if result is some(decision) {
+    @barriers.get(decision.name) is some(decided)
+      and decided.phase is :decided
+      and decided.round == decision.round
+  }
+
+  name = try @to_save.pop_front()
+  barrier = @barriers.at(name)
+  if barrier.phase is not :decided { panic("only a decided barrier is queued") }
+  Decision { name, round: barrier.round }
+}
+
+pub fn next_decision() -> tasks.Next<Decision> {
+  round_decided.wait_for_item(() => shared_state.change(Floor, (state, _) => state.take_decision()))
 }
 
 // Forgets a barrier whose commit is on disk, which is where its stations will then find it.
-pub fn finish(name: Name) {
+pub fn finish(take decision: Decision) {
+  name = decision.name
   shared_state.change(Floor, (state, tx) => {
     state.barriers.remove(name)
     tx.wake_all(changes_to(name))
   })
 }
 
-pub fn reopen(name: Name) {
+pub fn reopen(take decision: Decision) {
+  name = decision.name
   now = Clock.monotonic()
   _ = shared_state.change(
     Floor,

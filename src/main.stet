@@ -12,6 +12,10 @@ import ./floor { Floor }
 import ./recorder
 import ./talk
 
+// The store changes in just these two ways, and only a Decision can undo a decided round.
+claim never uses saved_state.Database.change except [commits.save, commits.settle]
+claim never uses barrier.Barrier.reopen except [floor.reopen]
+
 type Timeout = Duration where it >= 1ms, "must be at least 1ms"
 
 // Coordinates the stations of molding machines through their mold changes.
