@@ -103,6 +103,14 @@ These hold for the store:
   reopening the round uses it up. That its changeover's barrier is decided is checked each time one
   is made.
 
+These hold for the code around them:
+- A change to one changeover's barrier leaves every other barrier as it was.
+- A station is told only of the commit that was just found on disk under its changeover's name, and
+  joins a barrier only if none was found.
+- A session reports that it has caught up only if its socket had nothing waiting when it last looked.
+- A decided round is reopened only if its commit wasn't found once no save could still write it, and
+  its barrier is forgotten only if it was found.
+
 ## What's only tested
 The rest is tested, mostly by running the whole server on a simulated network, disk and clock:
 - Parsing and wording lines, noticing closed connections, and waking at the deadlines.

@@ -31,6 +31,8 @@ pub fn timeouts() -> Timeouts { shared_state.read(Floor, state => state.timeouts
 
 // Every change to a barrier goes through here. Returns none if the changeover has no barrier.
 fn State.update<R: Owned>(edit self, edit tx: Tx, name: Name, change: fn(edit Barrier) -> R) -> R? {
+  claim @leaves_others_alone(old self, name)
+
   edit barrier = @barriers.get_to_edit(name) else return none
   before = copy barrier
   outcome = change(edit barrier)
@@ -48,6 +50,13 @@ fn State.update<R: Owned>(edit self, edit tx: Tx, name: Name, change: fn(edit Ba
   if barrier.is_abandoned() { @barriers.remove(name) }
   tx.wake_all(changes_to(name))
   outcome
+}
+
+// Every changeover but this one has the barrier that it had before.
+spec fn State.leaves_others_alone(self, before: State, name: Name) -> Bool {
+  every other: Name {
+    other == name or identical(@barriers.get(other), before.barriers.get(other))
+  }
 }
 
 // This is woken whenever the changeover's barrier may have changed.
@@ -83,6 +92,8 @@ pub unique type Member { pub readonly name: Name, station: Station, session: Ses
 
 pub fn join(name: Name, station: Station, now: MonotonicTime) -> Member {
   session = shared_state.change(Floor, (state, tx) => {
+    claim state.leaves_others_alone(old state, name)
+
     if not state.barriers.has(name) {
       state.barriers.put(name, Barrier(random_series(), state.timeouts, now))
     }
@@ -170,6 +181,8 @@ pub fn next_decision() -> tasks.Next<Decision> {
 pub fn finish(take decision: Decision) {
   name = decision.name
   shared_state.change(Floor, (state, tx) => {
+    claim state.leaves_others_alone(old state, name)
+
     state.barriers.remove(name)
     tx.wake_all(changes_to(name))
   })

@@ -1,5 +1,6 @@
 // Saves each decided round as a commit. It runs in the background, so that the outcome doesn't
 // depend on any station staying connected.
+import error
 import tasks
 import ./commits
 import ./floor { Decision }
@@ -12,6 +13,26 @@ pub fn run() {
 }
 
 fn record(take decision: Decision) {
+  spec name = (old decision).name
+
+  // The stations start over only if the commit isn't on disk, and no save can still put it there.
+  claim before floor.reopen(_) {
+    (last commits.find(name) returned none)
+      and (commits.save returned _
+        or commits.settle returned _
+        or any commits.save(_) failed error.Error(e) { e.had_no_effect() })
+  }
+
+  // That goes by the latest facts: it saves once, then settles, and only then looks.
+  claim before commits.save(_) {
+    commits.save never called and commits.settle never called and commits.find never called
+  }
+
+  claim before commits.settle() { commits.find never called }
+
+  // A barrier is forgotten only once its commit is on disk.
+  claim before floor.finish(_) { last commits.find(name) returned some(_) }
+
   commits.save(decision) catch e {
     Log.line("can't save the commit of {decision.name}: {e}")
     if tasks.sleep(pause_after_failure) is not :woke { return }

@@ -15,6 +15,17 @@ import ./floor { Member }
 import ./protocol
 
 pub fn serve_station(edit connection: listener.Connection, name: Name, station: Station) {
+  // A station joins only its own changeover, and only if that hasn't committed.
+  claim before floor.join(joined, seated, _) {
+    joined == name and seated == station and last commits.find(name) returned none
+  }
+
+  // The only commit that it's told of is the one that's on disk for its changeover.
+  claim before protocol.announcement(commit) { last commits.find(name) returned some(commit) }
+
+  // It counts as caught up only if the system has just said that nothing is waiting.
+  claim before Member.catch_up(_, _) { last Net.peek returned :quiet }
+
   timeouts = floor.timeouts()
 
   // Nothing waits between this and the join, so a committed changeover never gets a new barrier.
