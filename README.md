@@ -116,7 +116,8 @@ The rest is tested, mostly by running the whole server on a simulated network, d
 - Parsing and wording lines, noticing closed connections, and waking at the deadlines.
 - That a barrier is told of each event, with the right station and time, and that a decision is
   given up only if it certainly wasn't saved.
-- Keeping machines apart, which is also compared with a model.
+- That each station's lines go to its own changeover. A model of two machines checks every byte that
+  the stations are sent, through timeouts, replaced connections and restarts of the server.
 - That a decision is saved before it's announced, and that all stations learn the same outcome,
   with a crash, a power failure or a disk fault at each step of the save.
 - That round ids differ after a restart of the server, or after everyone has left. They begin with

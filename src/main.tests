@@ -542,108 +542,320 @@ test "a changeover waits for the disk, and once committed it leaves the listing"
 }
 
 // ## A model
-// It's written from SPEC.md, and checks the whole server's answers to any run of steps.
+// It's written from SPEC.md and README.md. After each of any run of steps, it checks every byte
+// that each station was sent, which connections were closed, and what the operator sees.
 
 type Machine = m1 | m2
 type Place = Int where 0 <= it < 3  // An index into `stations`.
+type Ending = kill | power_loss | shutdown
 
-type Step =
-  | connect(Place)
+type Action =
+  | connect(Place)  // If it's connected already, this replaces that connection.
   | disconnect(Place)
   | withdraw(Place)
   | ready(Place)
   | confirm(Place)
+  | ping(Place)
   | replay(Place)  // The station sends the answers of the last round that was thrown out.
   | everyone_connects
   | everyone_is_ready
   | everyone_confirms
+  | everyone_pings
+
+type Step =
+  | act(Machine, Action)
+  | act_while_verifying(Machine, Action)  // Random actions seldom get this far by themselves.
+  | minute_passes
+  | minute_passes_with_pings
+  | server_restarts(Ending)
+
+// Steps are taken in the first 15 seconds of a minute. So silences run out in the next 15 and
+// verifications after that, and no deadline is a near thing.
+const model_silence = 75s
+const model_verify = 95s
+const model_welcome = "OK silence_ms=75000 verify_ms=95000\n"
+
+// One connection, with what it has had and should have had since it was last checked.
+data Link { got: Text = "", owed: Text = "", is_closed: Bool = false, should_close: Bool = false }
+
+data Holder { connection: Text, heard_at: MonotonicTime }
 
 data Model {
   name: Text,
-  connected: Set<Int> = Set(),
+  links: Map<Text, Link> = Map(),
+  link_count: Int = 0,
+  holders: Map<Int, Holder> = Map(),
   ready: Set<Int> = Set(),
   confirmed: Set<Int> = Set(),
+  asked_at: MonotonicTime? = none,
   round: Text = "",
-  old_round: Text = "0-0",
+  notice: Text = "",  // The latest ROUND.
+  old_rounds: List<Text> = ["0-0"],
+  announcement: Text? = none,
 }
 
-fn Model.say(self, place: Place, line: Str) {
-  if @connected.has(place) { _ = send("{@name} {stations[place]}", line) }
+fn Model.link(edit self, connection: Str) -> edit Link { @links.get_or_insert(connection, Link {}) }
+
+fn Model.exchange(edit self, connection: Str, lines: Str) {
+  reply = write_bytes(connection, lines, 20ms)
+  edit link = @link(connection)
+  link.got.add(reply.bytes().utf8_lossy())
+  link.is_closed = reply.is_closed()
 }
 
-fn Model.start_over(edit self) {
+// The station sends a line, if it's connected, and is owed this reply.
+fn Model.say(edit self, place: Place, line: Str, reply: Str) {
+  edit holder = @holders.get(place) else return
+  holder.heard_at = Clock.monotonic()
+  connection = copy holder.connection
+  @exchange(connection, "{line}\n")
+  @link(connection).owed.add("{reply}\n")
+}
+
+fn Model.tell_all(edit self, notice: Str) {
+  for holder in @holders.values() { @link(holder.connection).owed.add(notice) }
+}
+
+// The server owes the station this last line, and then closes its connection.
+fn Model.dismiss(edit self, place: Int, last_line: Str) {
+  holder = @holders.swap_remove(place) else return
+  edit link = @link(holder.connection)
+  link.owed.add(last_line)
+  link.should_close = true
+}
+
+fn Model.forget_round(edit self) {
   @ready = Set()
   @confirmed = Set()
-  @old_round = @round
-  @round = if @connected.is_empty() { "" } else { after(@round) }
+  @asked_at = none
+  if @round != "" { @old_rounds.push(copy @round) }
+  @round = ""
 }
 
-// Takes a step against the server, and works out what should follow from it.
-fn Model.take_step(edit self, step: Step) {
-  if @confirmed.size == 3 { return }
-  match step {
-    :connect(place) => if @connected.add(place) {
-      round = round_in(join(@name, stations[place]))
-      if @round == "" { @round = round }
-    }
-    :disconnect(place) => if @connected.has(place) {
-      close("{@name} {stations[place]}")
-      wait(10ms)
-      @connected.swap_remove(place)
-      @start_over()
-    }
-    :withdraw(place) => if @connected.has(place) {
-      @say(place, "WITHDRAW")
-      @start_over()
-    }
-    :ready(place) => if @connected.has(place) {
-      @say(place, "READY {@round}")
-      @ready.add(place)
-    }
-    :confirm(place) => {
-      @say(place, "CONFIRM {@round}")
-      if @ready.size == 3 { @confirmed.add(place) }
-    }
-    :replay(place) => @say(place, "READY {@old_round}\nCONFIRM {@old_round}")
-    :everyone_connects => for place in 0..3 { @take_step(:connect(place)) }
-    :everyone_is_ready => for place in 0..3 { @take_step(:ready(place)) }
-    :everyone_confirms => for place in 0..3 { @take_step(:confirm(place)) }
+fn Model.start_over(edit self, cause: Str, culprits: Str) {
+  next = after(@round)
+  @forget_round()
+  @round = next
+  @notice = "ROUND {@round} {cause} {culprits}\n"
+  @tell_all(copy @notice)
+}
+
+fn Model.missing(self) -> Text {
+  done = if @ready.size == 3 { @confirmed } else { @ready }
+  [0, 1, 2].filter(place => not done.has(place)).map(place => stations[place]).join(",")
+}
+
+fn Model.connect(edit self, place: Place) {
+  @link_count += 1
+  connection = "{@name} {stations[place]} {@link_count}"
+  holder = Holder { connection, heard_at: Clock.monotonic() }
+  @exchange(connection, "JOIN {@name} {stations[place]}\n")
+  @link(connection).owed.add(model_welcome)
+  if @announcement is some(announcement) {
+    @holders[place] = holder
+    return @dismiss(place, copy announcement)
   }
+
+  if @holders.is_empty() {
+    @forget_round()
+    @round = round_in(@link(connection).got)
+    @notice = "ROUND {@round}\n"
+    expect not @old_rounds.has(@round)
+  } else if @holders.has(place) {
+    @dismiss(place, "BYE replaced\n")
+    @start_over("replaced", stations[place])
+  }
+
+  @holders[place] = holder
+  notice = copy @notice
+  @link(connection).owed.add(notice)
+}
+
+// The model can't know the time of a commit, so it takes that from the operator's view.
+fn Model.commit(edit self) {
+  time = ask_status(@name).last()?.strip_prefix("at=") else panic("{@name} didn't commit")
+  announcement = "COMMITTED {@round} {time}\n"
+  for place in 0..3 { @dismiss(place, announcement) }
+  @announcement = announcement
+}
+
+// Takes an action against the server, and works out what should follow from it.
+fn Model.act(edit self, action: Action) {
+  match action {
+    :connect(place) => @connect(place)
+    :disconnect(place) => if @holders.swap_remove(place) is some(holder) {
+      @check_link(holder.connection)
+      close(holder.connection)
+      @links.swap_remove(holder.connection)
+      wait(10ms)
+      @start_over("disconnected", stations[place])
+    }
+    :withdraw(place) => if @holders.has(place) {
+      @say(place, "WITHDRAW", "OK")
+      @start_over("withdrew", stations[place])
+    }
+    :ready(place) => if @holders.has(place) {
+      now = Clock.monotonic()
+      @say(place, "READY {@round}", "OK")
+      if @ready.add(place) and @ready.size == 3 {
+        @asked_at = now
+        @tell_all("VERIFY {@round}\n")
+      }
+    }
+    :confirm(place) => if @holders.has(place) {
+      @say(place, "CONFIRM {@round}", if @ready.size == 3 { "OK" } else { "ERR early" })
+      if @ready.size == 3 { @confirmed.add(place) }
+      if @confirmed.size == 3 { @commit() }
+    }
+    :ping(place) => @say(place, "PING", "OK")
+    :replay(place) => for word in ["READY", "CONFIRM"] {
+      @say(place, "{word} {@old_rounds[@old_rounds.size - 1]}", "ERR stale")
+    }
+    :everyone_connects => for place in 0..3 {
+      if not @holders.has(place) { @connect(place) }
+    }
+    :everyone_is_ready => for place in 0..3 { @act(:ready(place)) }
+    :everyone_confirms => for place in 0..3 { @act(:confirm(place)) }
+    :everyone_pings => for place in 0..3 { @act(:ping(place)) }
+  }
+}
+
+// Works out what the time that has passed should have done, in the order that it happened.
+fn Model.follow_clock(edit self) {
+  now = Clock.monotonic()
+  for entry in @holders.entry_list().sorted_by(entry => entry.value.heard_at) {
+    if now - entry.value.heard_at < model_silence { break }
+    @dismiss(entry.key, "BYE silent\n")
+    @start_over("silent", stations[entry.key])
+  }
+
+  if @announcement is none and @asked_at is some(asked_at) and now - asked_at >= model_verify {
+    @start_over("no_answer", @missing())
+  }
+}
+
+fn Model.check_link(edit self, connection: Str) {
+  if not @link(connection).is_closed { @exchange(connection, "") }
+  edit link = @link(connection)
+  expect (connection, link.got[..], link.is_closed)
+    == (connection, link.owed[..], link.should_close)
+  link.got = ""
+  link.owed = ""
+}
+
+fn Model.check_links(edit self) {
+  for connection in @links.keys() { @check_link(connection) }
+  @links.retain((_, link) => not link.is_closed)
+}
+
+fn ask_status(name: Str) -> List<Text> {
+  words = send("operator", "STATUS {name}").words().map(word => copy word)
+  close("operator")
+  words
 }
 
 fn Model.check_status(self) {
-  words = send("operator", "STATUS {@name}").words().map(word => copy word)
-  (phase, done) = if @ready.size == 3 { ("verifying", @confirmed) } else { ("gathering", @ready) }
-  missing = [0, 1, 2].filter(place => not done.has(place)).map(place => stations[place]).join(",")
-  if @confirmed.size == 3 {
-    expect words[3] == "committed"
+  words = ask_status(@name)
+  if @announcement is some(announcement) {
+    expect words[3] == "committed" and words[4] == "round={@round}"
+    expect announcement.ends_with(" {words[5].trim_prefix("at=")}\n")
+  } else if @holders.is_empty() {
+    expect words[3] == "idle" and words[4] == "waiting_for=tool,material,temperature"
   } else {
-    expect words[3] == if @connected.is_empty() { "idle" } else { phase }
-    expect words[4] == "waiting_for={missing}"
+    expect words[3] == if @ready.size == 3 { "verifying" } else { "gathering" }
+    expect words[4] == "waiting_for={@missing()}" and words[6] == "round={@round}"
   }
-
-  if not @connected.is_empty() { expect words.has("round={@round}") }
 }
 
-test "two machines follow the model" (steps: List<(Machine, Step)>) {
-  set_time_limit(120s)
-  settings = ["--listen", "127.0.0.1:8090", "--silence-timeout", "1h", "--verify-timeout", "1h"]
-  scenarios.run(main, settings: settings, () => {
-    var models = Machine.all.map(machine => Model { name: machine.name })
-    for edit model in models { model.take_step(:everyone_connects) }
-    for (machine, step) in steps {
-      models[Int(machine)].take_step(step)
-      for model in models { model.check_status() }
+data Factory { models: List<Model>, minute_began: MonotonicTime }
+
+fn Factory.pass_minute(edit self) {
+  @minute_began += 1m
+  wait(@minute_began - Clock.monotonic())
+  for edit model in @models { model.follow_clock() }
+}
+
+fn Factory.restart_server(edit self, ending: Ending) {
+  match ending {
+    :kill => kill()
+    :power_loss => power_loss()
+    :shutdown => send_sigterm()
+  }
+
+  for edit model in @models {
+    for place in 0..3 { model.dismiss(place, "BYE shutdown\n") }
+    if ending is :shutdown { model.check_links() }
+    for connection in model.links.keys() { close(connection) }
+    model.links = Map()
+  }
+
+  start([])
+}
+
+fn Factory.take_step(edit self, step: Step) {
+  if Clock.monotonic() - @minute_began > 10s { @take_step_now(:minute_passes_with_pings) }
+  @take_step_now(step)
+}
+
+fn Factory.take_step_now(edit self, step: Step) {
+  match step {
+    :act(machine, action) => @models[Int(machine)].act(action)
+    :act_while_verifying(machine, action) => {
+      for next in [Action.everyone_connects, :everyone_is_ready, :confirm(0), action] {
+        @models[Int(machine)].act(next)
+      }
     }
+    :minute_passes => @pass_minute()
+    :minute_passes_with_pings => {
+      for edit model in @models { model.act(:everyone_pings) }
+      @pass_minute()
+    }
+    :server_restarts(ending) => @restart_server(ending)
+  }
+
+  for edit model in @models {
+    model.check_links()
+    model.check_status()
+  }
+}
+
+fn follow_model(steps: [Step]) {
+  settings = ["--listen", "127.0.0.1:8090", "--silence-timeout", "75s", "--verify-timeout", "95s"]
+  scenarios.run(main, settings: settings, () => {
+    models = Machine.all.map(machine => Model { name: machine.name })
+    var factory = Factory { models, minute_began: Clock.monotonic() }
+    for machine in Machine.all { factory.take_step(:act(machine, :everyone_connects)) }
+    for step in steps { factory.take_step(step) }
 
     // Whatever went before, each changeover can still commit.
-    for edit model in models {
-      for step in [Step.everyone_connects, :everyone_is_ready, :everyone_confirms] {
-        model.take_step(step)
-      }
-
-      expect model.confirmed.size == 3
-      model.check_status()
+    for machine in Machine.all {
+      factory.take_step(:act_while_verifying(machine, :everyone_confirms))
+      expect factory.models[Int(machine)].announcement is not none
     }
   })
+}
+
+test "two machines follow the model" (steps: List<Step>) {
+  set_time_limit(120s)
+  follow_model(steps)
+}
+
+// Generated runs vary, so this one is sure to meet each cause of a restart.
+test "two machines follow the model through every kind of trouble" {
+  follow_model([
+    :act_while_verifying(:m1, :withdraw(1)),
+    :act_while_verifying(:m1, :disconnect(0)),
+    :act_while_verifying(:m2, :ping(2)),
+    :minute_passes_with_pings,
+    :minute_passes_with_pings,
+    :act_while_verifying(:m2, :connect(1)),
+    :act(:m2, :replay(1)),
+    :minute_passes,
+    :act(:m2, :ping(0)),
+    :minute_passes,
+    :act_while_verifying(:m1, :everyone_confirms),
+    :server_restarts(each(Ending.all)),
+    :act(:m1, :connect(2)),
+    :act_while_verifying(:m2, :replay(2)),
+  ])
 }
