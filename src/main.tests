@@ -1,5 +1,6 @@
 // These tests run the real main on a simulated network, disk and clock.
 import net
+import runtime
 import tasks
 import server/scenarios {
   checkpoint, close, main_host, run_command, write_bytes_until, kill, power_loss, send_sigterm,
@@ -120,6 +121,20 @@ test "a station's new connection replaces its old one, and starts a new round" {
   })
 }
 
+test "a station that has kept talking is told that it was replaced, and not that it was silent" {
+  with_server(() => {
+    round = round_in(join("m1", "tool"))
+    line = each("PING", "READY {round}", "READY 0-0", "CONFIRM {round}", "WITHDRAW")
+    for _ in 0..2 {
+      wait(10s)
+      expect not send("m1 tool", line).contains("BYE")
+    }
+
+    _ = send("rebooted", "JOIN m1 tool")
+    expect receive("m1 tool") == "BYE replaced\n"
+  })
+}
+
 test "a round's id isn't used again after everyone has left" {
   with_server(() => {
     first = round_in(join("m1", "tool"))
@@ -179,10 +194,15 @@ test "a station that pings but doesn't confirm restarts the round" {
 
 test "a station that never reads its replies counts as silent" {
   with_server(() => {
-    first = join_all("m1")
-    _ = write_bytes_until("m1 tool", "READY 0-0\n".repeat(10_000), 1s, _ => true)
+    first = round_in(join("m1", "material"))
+    _ = join("m1", "temperature")
+    tool = net.connect("127.0.0.1", scenarios.port)
+    tool.add("JOIN m1 tool\n" + "READY 0-0\n".repeat(10_000))
     wait(10s)
     ping("m1", ["material", "temperature"])
+
+    // This doesn't count, since the server is stuck writing the earlier replies.
+    tool.add("PING\n")
     wait(7s)
     expect receive("m1 material") == "ROUND {after(first)} silent tool\n"
   })
@@ -281,6 +301,28 @@ test "while a commit may or may not be on disk, the stations are told nothing" {
     power_loss()
     start([])
     expect send("again", "JOIN m1 tool").starts_with("{welcome}ROUND ")
+  })
+}
+
+test "a doubtful commit is settled even if the disk or the memory has filled up since" {
+  with_server(() => {
+    first = join_all("m1")
+    all_but_one_confirm("m1", first)
+    set_disk_fault(:error)
+    expect send("m1 temperature", "CONFIRM {first}") == "OK\n"
+    wait(2s)
+    expect receive("m1 tool") == ""
+
+    // The fault `:full` would also refuse writes to the space that the store keeps in reserve.
+    set_disk_fault(:ok)
+    if each(true, false) {
+      main_host().edit_disk(disk => disk.free_bytes = 0)
+    } else {
+      runtime.simulate_memory_shortage(true)
+    }
+
+    wait(3s)
+    expect receive("m1 tool") == "ROUND {after(first)} not_saved tool,material,temperature\n"
   })
 }
 
@@ -491,6 +533,60 @@ test "a line that isn't a request closes the connection, and the lines after it 
     reply = write_bytes("stranger", "{line}\nSTATUS a\n", 1s)
     expect reply.bytes() == "BYE bad_line\n"
     expect reply.is_closed()
+  })
+}
+
+// ## Limits
+
+fn expect_goodbye(connection: Str, goodbye: Str) {
+  reply = write_bytes(connection, "", 200ms)
+  expect reply.bytes().utf8_lossy() == goodbye and reply.is_closed()
+}
+
+test "a connection that hasn't joined may be silent for 60 seconds" {
+  with_server(() => {
+    _ = write_bytes("operator", each("", "STATUS\n"), 200ms)
+    wait(59s)
+    expect receive("operator") == ""
+    wait(1s)
+    expect_goodbye("operator", "BYE silent\n")
+  })
+}
+
+test "a line may take 30 seconds, however steadily it arrives, and whoever sends it" {
+  settings = ["--listen", "127.0.0.1:8090", "--silence-timeout", "5m"]
+  scenarios.run(main, settings: settings, () => {
+    if each(true, false) { _ = join("m1", "tool") }
+    for pause in [10s, 10s, 9s] {
+      send_only("m1 tool", "P")
+      wait(pause)
+    }
+
+    expect receive("m1 tool") == ""
+    wait(1s)
+    expect_goodbye("m1 tool", "BYE silent\n")
+  })
+}
+
+test "once memory is full, a JOIN is refused unless its changeover has committed" {
+  with_server(() => {
+    round = join_all("m1")
+    all_but_one_confirm("m1", round)
+    announcement = last_confirm("m1", round)
+    _ = join("m2", "tool")
+
+    runtime.simulate_memory_shortage(true)
+    for name in ["m2", "m3"] {
+      refusal = write_bytes("{name} newcomer", "JOIN {name} material\n", 200ms)
+      expect refusal.bytes() == "BYE full\n" and refusal.is_closed()
+    }
+
+    expect send("again", "JOIN m1 tool") == "{welcome}{announcement}"
+    expect send("operator", "STATUS").starts_with("OK 1\nm2 gathering ")
+    ping("m2", ["tool"])
+
+    runtime.simulate_memory_shortage(false)
+    expect join("m3", "tool").starts_with("{welcome}ROUND ")
   })
 }
 

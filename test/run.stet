@@ -1,12 +1,28 @@
 // Checks the built server for what a simulation can't show: real sockets, a real disk and a real
-// kill, with nearly as many connections as it allows. That takes a limit of 14,000 open files.
+// kill, with as many connections as it allows. That takes a limit of 14,000 open files.
 import exec
 import ./harness { Client, stations }
 
 const machine_count = 3_300
+const max_connections = 10_000
 
 // Names are as long as they may be.
 fn name_of(machine: Int) -> Text { "press-{machine.zero_pad(4)}/".pad_end(128, 'x') }
+
+// Takes the remaining connections, checks that one more is refused, and lets them go again.
+fn fill_up(remaining: Int) {
+  var operators = List<Client>()
+  for _ in 0..remaining {
+    var operator = Client()
+    operator.send("STATUS unused")
+    _ = operator.receive("OK 1")
+    operators.push(operator)
+  }
+
+  var extra = Client()
+  extra.send("STATUS unused")
+  _ = extra.receive("BYE full")
+}
 
 // Takes every machine through a changeover at once, and returns what each was told of its commit.
 fn change_molds() -> List<Text> {
@@ -25,6 +41,9 @@ fn change_molds() -> List<Text> {
   for machine in 0..machine_count {
     _ = operator.receive("{name_of(machine)} verifying waiting_for=tool,material,temperature ")
   }
+
+  // No station loses its place or its round to the client that's refused.
+  fill_up(max_connections - clients.size - 1)
 
   for index, round in rounds {
     _ = clients[index].receive("VERIFY {round}")
