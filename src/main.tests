@@ -568,6 +568,17 @@ test "a line may take 30 seconds, however steadily it arrives, and whoever sends
   })
 }
 
+test "a station's line may have 256 bytes and a CR, and no notice waits for its end" {
+  with_server(() => {
+    first = join_all("m1")
+    send_only("m1 tool", "{"PING".pad_end(256, ' ')}\r")
+    _ = send("m1 material", "WITHDRAW")
+    expect receive("m1 tool") == "ROUND {after(first)} withdrew material\n"
+    expect send("m1 tool", "") == "OK\n"
+    expect send("m1 tool", "PING".pad_end(257, ' ')) == "BYE bad_line\n"
+  })
+}
+
 test "once memory is full, a JOIN is refused unless its changeover has committed" {
   with_server(() => {
     round = join_all("m1")
