@@ -76,6 +76,13 @@ pub type Barrier {
     @round.series == old @round.series and @round.number >= old @round.number
   }
 
+  // Within a round, nothing that has been reached is lost again.
+  claim every method {
+    if @round == old @round {
+      Int(@phase) >= Int(old @phase) and @keeps_catching_up(old self)
+    }
+  }
+
   // Only a station's own message can give an answer.
   claim every method except [hear, accept] {
     every station: Station { @keeps_answer(old self, station) }
@@ -431,6 +438,11 @@ spec fn Barrier.keeps_answer(self, before: Barrier, station: Station) -> Bool {
   if @phase is :decided and not @has_answered(station) { return true }  // It may have left since.
   @has(station, :ready) == before.has(station, :ready)
     and @has(station, :confirmed) == before.has(station, :confirmed)
+}
+
+spec fn Barrier.keeps_catching_up(self, before: Barrier) -> Bool {
+  if @phase is not :catching_up { return true }
+  every station: Station { @has_caught_up(station) or not before.has_caught_up(station) }
 }
 
 // If the station is still seated, it's the same connection, last heard at the same time.

@@ -9,12 +9,22 @@ import server/saved_state
 import ./barrier { Timeouts }
 import ./commits { database }
 import ./floor { Floor }
+import ./protocol
 import ./recorder
+import ./session
 import ./talk
 
 // The store changes in just these two ways, and only a Decision can undo a decided round.
 claim never uses saved_state.Database.change except [commits.save, commits.settle]
 claim never uses barrier.Barrier.reopen except [floor.reopen]
+
+// Each of these has one caller, so the claims there can't be bypassed.
+claim never uses barrier.Barrier.catch_up except [floor.Member.catch_up]
+claim never uses floor.Member.catch_up except [session.serve_station]
+claim never uses floor.join except [session.serve_station]
+claim never uses protocol.announcement except [session.serve_station]
+claim never uses floor.reopen except [recorder.record]
+claim never uses floor.finish except [recorder.record]
 
 type Timeout = Duration where it >= 1ms, "must be at least 1ms"
 
