@@ -35,6 +35,8 @@
 
 ## Other rules
 - Any well-formed line counts as a sign of life, even a stale answer. Part of a line doesn't.
+- A line is timed from when the server reads it. So if the server is held up for the silence
+  timeout, its stations count as silent, even though they were pinging.
 - An answer that's repeated in its own round gets `OK`, and counts once.
 - A line that's unknown, out of place or over 256 bytes gets `BYE bad_line`. For a station, that's a
   disconnection. A line may end in LF or CR LF.

@@ -472,6 +472,21 @@ test "harmless lines, or part of one, don't stop the commit" {
   })
 }
 
+test "a server that's held up for the silence timeout doesn't commit on what it finds waiting" {
+  with_server(() => {
+    first = join_all("m1")
+    all_but_one_confirm("m1", first)
+
+    main_host().pause(15s)
+    wait(10s)
+    for station in stations { send_only("m1 {station}", "PING\n") }
+    send_only("m1 temperature", "CONFIRM {first}\n")
+    wait(6s)
+    for station in stations { expect_goodbye("m1 {station}", "BYE silent\n") }
+    expect send("operator", "STATUS m1").starts_with("OK 1\nm1 idle ")
+  })
+}
+
 test "a withdrawal that's stuck behind unread replies stops the commit" {
   with_server(() => {
     first = round_in(join("m1", "material"))
