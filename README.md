@@ -75,56 +75,63 @@ shows one. The reply is `OK n` and then n lines. In bash:
 
 A changeover is `gathering`, `verifying`, `catching_up` or `saving`, and `waited` is how long it has
 been so. Each station is `absent`, or else `joined`, `ready` or `confirmed`, with the time since its
-last line.
-`STATUS name` may also say `committed`, or `idle` if no station is connected. Restarts and commits
-are logged to standard error.
+last line. `STATUS name` may also say `committed`, or `idle` if no station is connected. Restarts
+and commits are logged to standard error.
 
 ## What's proved
 These hold for one changeover's barrier (src/barrier.stet), whatever events it's given:
 - A round is decided exactly when its three confirmations have come in time, and each connection has
-  then been caught up on in time, with every station still joined and none silent. Nobody's
+  then been reported as caught up in time, with every station still joined and none silent. Nobody's
   confirmation counts until all three are ready.
 - The only answer that's ever recorded is the speaker's own, for the current round. A round's
-  number never goes back.
+  number never goes back, and nor does its phase.
 - Before the decision, a withdrawal, a disconnection, a reconnection, a silence or a missed
   verification deadline starts a new round, with none of the old answers. No other message does.
-- A station's silence is timed from its own last message, and the verification from its start.
+- A station's silence is timed from its own last message, and the verification from its start. The
+  barrier's next deadline is exactly the first moment at which a timeout applies.
 - A station loses its seat exactly when it has been silent for the timeout, leaves or is replaced.
   The others keep theirs.
-- The barrier's next deadline is exactly the first moment at which a timeout applies.
 - `OK` to a WITHDRAW means that the round is over, and `OK` to an answer in an undecided round means
   that it stands. Each `ERR` is chosen exactly when the protocol says.
 - No station can undo a decision.
-- The stations that it's said to be waiting for are exactly those whose answer is missing.
+- The stations that it's said to be waiting for are exactly those whose answer is missing, or that
+  haven't been caught up on.
 
 These hold for the store:
 - No change replaces or removes a commit.
-- The only commit that's ever added has the name and round of a `Decision`. That can't be copied, and
-  reopening the round uses it up. That its changeover's barrier is decided is checked each time one
-  is made.
+- The only commit that's ever added has the name and round of a `Decision`. That can't be copied,
+  and reopening the round uses it up. That its changeover's barrier is decided in that round is
+  checked each time one is made.
 
 These hold for the code around them:
-- A change to one changeover's barrier leaves every other barrier as it was.
-- A station is told only of the commit that was just found on disk under its changeover's name, and
-  joins a barrier only if none was found.
-- A session reports that it has caught up only if its socket had nothing waiting when it last looked.
-- A decided round is reopened only if its commit wasn't found once no save could still write it, and
-  its barrier is forgotten only if it was found.
+- An event on one changeover's barrier leaves every other barrier as it was.
+- A station is only ever announced the commit that the latest lookup of its changeover found, and
+  joins a barrier only if that found none.
+- A connection is reported as caught up only if its socket had nothing waiting at the latest look.
+- A decided round is reopened only if its commit wasn't found after the save had ended for certain,
+  and is cleared away only if it was found.
+
+The proofs stop there. They take the word of Stet's libraries for what the store and the sockets do,
+and say nothing about a call that panics, or about what other tasks do between two calls.
 
 ## What's only tested
 The rest is tested, mostly by running the whole server on a simulated network, disk and clock:
 - Parsing and wording lines, noticing closed connections, and waking at the deadlines.
-- That a barrier is told of each event, with the right station and time, and that a decision is
-  given up only if it certainly wasn't saved.
-- That each station's lines go to its own changeover. A model of two machines checks every byte that
-  the stations are sent, through timeouts, replaced connections and restarts of the server.
-- That a decision is saved before it's announced, and that all stations learn the same outcome,
-  with a crash, a power failure or a disk fault at each step of the save.
+- That a barrier is told of each event, with the right changeover, station and time. A model of two
+  machines checks every byte that their stations are sent, through timeouts, replaced connections
+  and restarts of the server.
+- That catching up misses no line, even one that's already in the server's own buffer. So it's
+  tested, and not proved, that trouble which arrived before the last CONFIRM stops the commit.
+- That each decided round gets one `Decision`, which is then saved.
+- That a lookup finds only what's on disk, and that all stations learn the same outcome, with a
+  crash, a power failure or a disk fault at each step of the save.
 - That round ids differ after a restart of the server, or after everyone has left. They begin with
   63 random bits, so a repeat is very unlikely and not impossible.
+- The reason in each `BYE`, and the limits on lines and on time. Full memory is only simulated.
 
-test/run.stet takes 3,300 machines through the built server at once, and then kills it.
-test/held_up.stet pauses the built server while a withdrawal or a close races the last CONFIRM.
+test/run.stet takes 3,300 machines through the built server at once, fills its 10,000 connections,
+and then kills it. test/held_up.stet pauses the built server while a withdrawal, a close or a reset
+races the last CONFIRM.
 
 ## The source
 main.stet starts the server. talk.stet takes each connection, and passes it to session.stet for a
