@@ -58,10 +58,10 @@ again to learn the outcome.
 
 **The order of lines.** One station's lines count in the order that it sent them, and different
 stations' in the order that the server reads them, which may not be the order in which they arrived.
-So after the third CONFIRM the server catches up: it decides the round only once it has found nothing
-unread on each of the three connections. A WITHDRAW or a close that reached the server before that
-CONFIRM always stops the commit. A later one either stops it or is too late. A JOIN on a new
-connection counts only once it's read.
+So after the third CONFIRM the server catches up: it decides the round only once it has found
+nothing unread on each of the three connections. A WITHDRAW or a close that reached the server
+before that CONFIRM always stops the commit. A later one either stops it or is too late. A JOIN on a
+new connection counts only once it's read.
 
 ## Who's holding things up
 On a connection that hasn't joined, `STATUS` lists the changeovers under way, and `STATUS name`

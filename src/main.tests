@@ -415,13 +415,20 @@ fn send_only(connection: Str, lines: Str) {
   expect write_bytes(connection, lines, 1ms).bytes().is_empty()
 }
 
+// A simulation delays each line of a backlog by a few milliseconds, which mustn't add up to a
+// timeout.
+fn with_patient_server(scenario: fn()) {
+  settings = ["--listen", "127.0.0.1:8090", "--silence-timeout", "5m", "--verify-timeout", "5m"]
+  scenarios.run(main, settings: settings, scenario)
+}
+
 // Returns what arrives next, however long the server is held up.
 fn receive_after_pause(connection: Str) -> Text {
-  write_bytes(connection, "", 5s).bytes().utf8_lossy()
+  write_bytes(connection, "", 1m).bytes().utf8_lossy()
 }
 
 test "trouble that reached the server before the last confirmation stops the commit" {
-  with_server(() => {
+  with_patient_server(() => {
     first = join_all("m1")
     all_but_one_confirm("m1", first)
     backlog = "PING\n".repeat(each(0, 2000))
@@ -458,7 +465,7 @@ test "a withdrawal stops the commit even if the CONFIRM ahead of it is the last 
 }
 
 test "harmless lines, or part of one, don't stop the commit" {
-  with_server(() => {
+  with_patient_server(() => {
     round = join_all("m1")
     all_but_one_confirm("m1", round)
 
