@@ -93,6 +93,15 @@ test "a withdrawal starts a new round, in which the old answers are stale" {
   })
 }
 
+test "a CONFIRM that comes with the last READY is early" {
+  with_server(() => {
+    round = join_all("m1")
+    for station in ["tool", "material"] { expect send("m1 {station}", "READY {round}") == "OK\n" }
+    expect send("m1 temperature", "READY {round}\nCONFIRM {round}")
+      == "OK\nERR early\nVERIFY {round}\n"
+  })
+}
+
 test "a connection that closes, or is closed for a bad line, starts a new round" {
   with_server(() => {
     first = join_all("m1")
