@@ -473,6 +473,45 @@ test "a withdrawal stops the commit even if the CONFIRM ahead of it is the last 
   })
 }
 
+test "no CONFIRM counts if it reached the server before its station was sent VERIFY" {
+  with_patient_server(() => {
+    round = join_all("m1")
+    last = each(stations)
+    is_eager = [each(true, false), each(true, false), each(true, false)]
+    backlog = each(0, 300)
+    for station in stations.filter(station => station != last) {
+      expect send("m1 {station}", "READY {round}") == "OK\n"
+    }
+
+    main_host().pause(1s)
+    var owed = List<Text>()
+    for place, station in stations {
+      var lines = "", replies = ""
+      if station == last {
+        lines.add("READY {round}\n")
+        replies.add("OK\n")
+      }
+
+      if is_eager[place] {
+        lines.add("PING\n".repeat(backlog) + "CONFIRM {round}\n")
+        replies.add("OK\n".repeat(backlog) + "ERR early\n")
+      }
+
+      send_only("m1 {station}", lines)
+      owed.push("{replies}VERIFY {round}\n")
+    }
+
+    wait(5s)
+    expect stations.map(station => receive("m1 {station}")) == owed
+    expect send("operator", "STATUS m1").contains(" waiting_for=tool,material,temperature ")
+
+    // Having been early costs a station nothing.
+    for station in ["tool", "material"] { expect send("m1 {station}", "CONFIRM {round}") == "OK\n" }
+
+    _ = last_confirm("m1", round)
+  })
+}
+
 test "harmless lines, or part of one, don't stop the commit" {
   with_patient_server(() => {
     round = join_all("m1")
