@@ -21,7 +21,8 @@
 
 ## Rules that must always hold
 1. Production never resumes unless the tool, material and temperature stations each confirmed in the
-   same round, after all three were ready. If they all do so in time and the disk works, it resumes.
+   same round, after all three were ready and it had itself been sent VERIFY. If they all do so in
+   time and the disk works, it resumes.
 2. If a station withdraws, disconnects or goes silent before the commit, nothing that anyone said
    before then counts. A withdrawal or a close that reached the server before the last confirmation
    is before the commit, whichever the server reads first.

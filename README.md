@@ -58,10 +58,11 @@ again to learn the outcome.
 
 **The order of lines.** One station's lines count in the order that it sent them, and different
 stations' in the order that the server reads them, which may not be the order in which they arrived.
-So after the third CONFIRM the server catches up: it decides the round only once it has found
-nothing unread on each of the three connections. A WITHDRAW or a close that reached the server
-before that CONFIRM always stops the commit. A later one either stops it or is too late. A JOIN on a
-new connection counts only once it's read.
+So a station is sent VERIFY only once its connection has nothing unread, and a CONFIRM that arrived
+before then is early. And after the third CONFIRM the server catches up: it decides the round only
+once it has found nothing unread on each of the three connections. A WITHDRAW or a close that
+reached the server before that CONFIRM always stops the commit. A later one either stops it or is
+too late. A JOIN on a new connection counts only once it's read.
 
 ## Who's holding things up
 On a connection that hasn't joined, `STATUS` lists the changeovers under way, and `STATUS name`
@@ -81,8 +82,9 @@ and commits are logged to standard error.
 ## What's proved
 These hold for one changeover's barrier (src/barrier.stet), whatever events it's given:
 - A round is decided exactly when its three confirmations have come in time, and each connection has
-  then been reported as caught up in time, with every station still joined and none silent. Nobody's
-  confirmation counts until all three are ready.
+  then been reported as caught up in time, with every station still joined and none silent.
+- A station's confirmation counts only once it has been reported as asked in that round, and nobody
+  is asked until all three are ready.
 - The only answer that's ever recorded is the speaker's own, for the current round. A round's
   number never goes back, and nor does its phase.
 - Before the decision, a withdrawal, a disconnection, a reconnection, a silence or a missed
@@ -107,7 +109,8 @@ These hold for the code around them:
 - An event on one changeover's barrier leaves every other barrier as it was.
 - A station is only ever announced the commit that the latest lookup of its changeover found, and
   joins a barrier only if that found none.
-- A connection is reported as caught up only if its socket had nothing waiting at the latest look.
+- A station is reported as asked, or as caught up, only if its socket had nothing waiting at the
+  latest look.
 - A decided round is reopened only if its commit wasn't found after the save had ended for certain,
   and is cleared away only if it was found.
 
@@ -121,7 +124,8 @@ The rest is tested, mostly by running the whole server on a simulated network, d
   machines checks every byte that their stations are sent, through timeouts, replaced connections
   and restarts of the server.
 - That catching up misses no line, even one that's already in the server's own buffer. So it's
-  tested, and not proved, that trouble which arrived before the last CONFIRM stops the commit.
+  tested, and not proved, that trouble which arrived before the last CONFIRM stops the commit, and
+  that a CONFIRM which arrived before VERIFY was sent is early.
 - That each decided round gets one `Decision`, which is then saved.
 - That a lookup finds only what's on disk, and that all stations learn the same outcome, with a
   crash, a power failure or a disk fault at each step of the save.

@@ -1,10 +1,11 @@
 // The barrier of one changeover. Its rules never wait and use no ports, and other modules can
 // change it only through its methods.
 //
-// A round first gathers a READY from every station, and then a CONFIRM from every station. Lines on
-// different connections are read in no set order, so a withdrawal that came before the last CONFIRM
-// may still be unread. The round is decided only once the server has caught up on all three
-// connections. Any trouble before that starts a new round from nothing.
+// A round first gathers a READY from every station, and then asks each for a CONFIRM. Lines on
+// different connections are read in no set order, so a line that came before the last READY or
+// CONFIRM may still be unread. So a station is asked only once its connection has nothing unread,
+// and the round is decided only once the server has caught up on all three again. Any trouble
+// before that starts a new round from nothing.
 //
 // Each method applies the timeouts before anything else, so a timer that fires late can't let a
 // silent station's confirmation count.
@@ -28,6 +29,7 @@ pub data Seat {
   session: SessionId,
   heard_at: MonotonicTime,
   progress: Progress = :joined,
+  is_asked: Bool = false,      // It has been told to verify this round.
   is_caught_up: Bool = false,  // Its connection has had nothing unread since the last CONFIRM.
 }
 
@@ -56,8 +58,11 @@ pub type Barrier {
   seats: [Seat?; 3] = [none, none, none],
 }
   // Nobody has confirmed before being asked, and nobody is asked until all three are ready.
+  claim every station: Station {
+    if @has(station, :confirmed) { @was_asked(station) }
+  }
   claim if @phase is :gathering {
-    every station: Station { not @has(station, :confirmed) }
+    every station: Station { not @was_asked(station) }
   }
   claim if @phase is :verifying {
     every station: Station { @has_answered(station) }
@@ -78,14 +83,19 @@ pub type Barrier {
 
   // Within a round, nothing that has been reached is lost again.
   claim every method {
-    if @round == old @round {
-      Int(@phase) >= Int(old @phase) and @keeps_catching_up(old self)
-    }
+    if @round == old @round { Int(@phase) >= Int(old @phase) and @keeps_steps(old self) }
   }
 
   // Only a station's own message can give an answer.
   claim every method except [hear, accept] {
     every station: Station { @keeps_answer(old self, station) }
+  }
+
+  // Nothing else can pass for asking a station.
+  claim every method except [ask] {
+    every station: Station {
+      if @was_asked(station) { old @was_asked(station) }
+    }
   }
 
   // Only catching up can decide a round.
@@ -120,6 +130,8 @@ pub fn Barrier.seat(self, station: Station) -> Seat? { @seats[Int(station)] }
 pub fn Barrier.is_seated(self, station: Station, session: SessionId) -> Bool {
   @seat(station)?.session == session
 }
+
+pub fn Barrier.is_asked(self, station: Station) -> Bool { @seat(station)?.is_asked == true }
 
 // Whether nobody is connected and there's nothing to save, so that the barrier can be forgotten.
 pub fn Barrier.is_abandoned(self) -> Bool {
@@ -249,7 +261,10 @@ pub fn Barrier.hear(
   spec withdraws =
     message is :withdraw and old @phase is not :decided and old @holds(station, session)
   spec readies = is_heeded and old @phase is :gathering and message == :ready(old @round)
-  spec confirms = is_heeded and old @phase is :verifying and message == :confirm(old @round)
+  spec confirms = is_heeded
+    and old @phase is :verifying
+    and old @was_asked(station)
+    and message == :confirm(old @round)
 
   // **Confirming.** Catching up begins exactly when the last of the three confirmations comes in
   // time.
@@ -282,7 +297,11 @@ pub fn Barrier.hear(
   claim (result is :unseated) == not is_speaker
   claim (result is :stale)
     == (is_speaker and message is :ready(named) | :confirm(named) and named != @round)
-  claim (result is :early) == (is_speaker and message == :confirm(@round) and @phase is :gathering)
+  claim (result is :early)
+    == (is_speaker
+      and message == :confirm(@round)
+      and @phase is not :decided
+      and not @was_asked(station))
   claim (result is :too_late) == (is_speaker and message is :withdraw and old @phase is :decided)
 
   // A station can rely on OK: its withdrawal has ended the round, or its answer stands.
@@ -314,6 +333,7 @@ pub fn Barrier.hear(
     :ready(_) => if @phase is :gathering { @accept(station, :ready, :verifying, now) }
     :confirm(_) => match @phase {
       :gathering => return :early
+      :verifying if not @is_asked(station) => return :early
       :verifying => @accept(station, :confirmed, :catching_up, now)
       :catching_up | :decided => {}
     }
@@ -323,6 +343,29 @@ pub fn Barrier.hear(
   }
 
   :ok
+}
+
+// Records that the station is being told to verify, so that its CONFIRM counts from now on.
+pub fn Barrier.ask(edit self, station: Station, session: SessionId, now: MonotonicTime) {
+  spec counts =
+    old @phase is :verifying and old @holds(station, session) and not old @is_overdue(now)
+
+  claim if counts { @was_asked(station) }
+  claim every other: Station {
+    if @was_asked(other) { old @was_asked(other) or (other == station and counts) }
+  }
+
+  claim if old @is_overdue(now) {
+    @started_over(old self)
+  } else {
+    @round == old @round and @phase == old @phase
+  }
+
+  claim every other: Station { @stays_unless_silent(old self, other, now) }
+
+  @apply_timeouts(now)
+  if @phase is not :verifying or not @is_seated(station, session) { return }
+  if edit @seats[Int(station)] is some(seat) { seat.is_asked = true }
 }
 
 // Records that everything that has arrived on the station's connection has been heard. This isn't a
@@ -375,6 +418,7 @@ pub fn Barrier.reopen(edit self, now: MonotonicTime) {
 fn Barrier.accept(edit self, station: Station, answer: Progress, next: Phase, now: MonotonicTime) {
   proved require (@phase, answer, next) is (:gathering, :ready, :verifying)
     | (:verifying, :confirmed, :catching_up)
+  proved require answer is :ready or @was_asked(station)
 
   if edit @seats[Int(station)] is some(seat) { seat.progress = answer }
   if @seats.all(place => place?.progress == answer) {
@@ -396,6 +440,7 @@ fn Barrier.restart(edit self, cause: Cause, take stations: List<Station>, now: M
   for edit place in @seats {
     if edit place is some(seat) {
       seat.progress = :joined
+      seat.is_asked = false
       seat.is_caught_up = false
     }
   }
@@ -414,6 +459,10 @@ spec fn Barrier.has(self, station: Station, progress: Progress) -> Bool {
 
 spec fn Barrier.has_answered(self, station: Station) -> Bool {
   @has(station, :ready) or @has(station, :confirmed)
+}
+
+spec fn Barrier.was_asked(self, station: Station) -> Bool {
+  @seats[Int(station)] is some(seat) and seat.is_asked
 }
 
 spec fn Barrier.has_caught_up(self, station: Station) -> Bool {
@@ -440,9 +489,13 @@ spec fn Barrier.keeps_answer(self, before: Barrier, station: Station) -> Bool {
     and @has(station, :confirmed) == before.has(station, :confirmed)
 }
 
-spec fn Barrier.keeps_catching_up(self, before: Barrier) -> Bool {
-  if @phase is not :catching_up { return true }
-  every station: Station { @has_caught_up(station) or not before.has_caught_up(station) }
+// Whoever had been asked or caught up on still is, unless the round is decided and it has left.
+spec fn Barrier.keeps_steps(self, before: Barrier) -> Bool {
+  if @phase is :decided { return true }
+  every station: Station {
+    (@was_asked(station) or not before.was_asked(station))
+      and (@has_caught_up(station) or not before.has_caught_up(station))
+  }
 }
 
 // If the station is still seated, it's the same connection, last heard at the same time.

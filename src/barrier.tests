@@ -11,7 +11,7 @@ fn Barrier.say(edit self, station: Station, message: Message, time: Duration = 0
 }
 
 // Returns a barrier with every station seated, after this many of a round's nine steps: three
-// READYs, three CONFIRMs, and catching up on each connection.
+// READYs, three CONFIRMs, and catching up on each connection. All are asked once they're ready.
 fn after_steps(count: Int) -> Barrier {
   var barrier = Barrier(7, timeouts, at(0s))
   for station in Station.all { barrier.join(station, first_session(station), at(0s)) }
@@ -21,6 +21,10 @@ fn after_steps(count: Int) -> Barrier {
       0 => expect barrier.say(station, :ready(round(1))) == :ok
       1 => expect barrier.say(station, :confirm(round(1))) == :ok
       else => barrier.catch_up(station, first_session(station), at(0s))
+    }
+
+    if index == 2 {
+      for asked in Station.all { barrier.ask(asked, first_session(asked), at(0s)) }
     }
   }
 
@@ -79,6 +83,17 @@ test "a station can't confirm before everyone is ready" {
   var barrier = after_steps(2)
   expect barrier.say(each(Station.all), :confirm(round(1))) == :early
   expect barrier == after_steps(2)
+}
+
+test "a station can't confirm until it has been asked itself, in that round" {
+  var barrier = after_steps(5)
+  expect barrier.say(:tool, :withdraw) == :ok
+  barrier.ask(:tool, first_session(:tool), at(0s))
+  for station in Station.all { expect barrier.say(station, :ready(round(2))) == :ok }
+  barrier.ask(:tool, SessionId(9), at(0s))
+  barrier.ask(:material, first_session(:material), at(0s))
+  expect barrier.say(:tool, :confirm(round(2))) == :early
+  expect barrier.say(:material, :confirm(round(2))) == :ok
 }
 
 test "a replaced connection can neither answer nor disconnect the station" {

@@ -87,8 +87,11 @@ pub fn apply_timeouts(name: Name, now: MonotonicTime) {
 
 // A connection's place in a changeover. However the connection ends, even in a panic, this is
 // dropped, and the barrier hears of it.
-pub unique type Member { pub readonly name: Name, station: Station, session: SessionId }
-  cleanup leave(name, station, session)
+pub unique type Member {
+  pub readonly name: Name,
+  pub readonly station: Station,
+  session: SessionId,
+} cleanup leave(name, station, session)
 
 pub fn join(name: Name, station: Station, now: MonotonicTime) -> Member {
   session = shared_state.change(Floor, (state, tx) => {
@@ -130,6 +133,18 @@ pub fn Member.say(self, message: Message, now: MonotonicTime) -> Reply {
     ),
   )
   reply else :unseated
+}
+
+// Whether the station is due to be told to verify, once its unread input has been heard.
+pub fn Member.must_be_asked(self, barrier: Barrier) -> Bool {
+  barrier.phase is :verifying and not barrier.is_asked(@station)
+}
+
+pub fn Member.ask(self, now: MonotonicTime) {
+  _ = shared_state.change(
+    Floor,
+    (state, tx) => state.update(edit tx, @name, barrier => barrier.ask(@station, @session, now)),
+  )
 }
 
 // Whether the round can't be decided until this connection's unread input has been heard.

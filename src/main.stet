@@ -19,6 +19,8 @@ claim never uses saved_state.Database.change except [commits.save, commits.settl
 claim never uses barrier.Barrier.reopen except [floor.reopen]
 
 // Each of these has one caller, so the claims there can't be bypassed.
+claim never uses barrier.Barrier.ask except [floor.Member.ask]
+claim never uses floor.Member.ask except [session.serve_station]
 claim never uses barrier.Barrier.catch_up except [floor.Member.catch_up]
 claim never uses floor.Member.catch_up except [session.serve_station]
 claim never uses floor.join except [session.serve_station]

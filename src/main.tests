@@ -550,8 +550,9 @@ test "a withdrawal that's stuck behind unread replies stops the commit" {
 
     // The tool has a bare socket, since `send` would read its replies.
     tool = net.connect("127.0.0.1", scenarios.port)
-    tool.add("JOIN m1 tool\nREADY {first}\nCONFIRM {first}\n")
-    tool.add("READY 0-0\n".repeat(10_000) + "WITHDRAW\n")
+    tool.add("JOIN m1 tool\nREADY {first}\n")
+    wait(1s)
+    tool.add("CONFIRM {first}\n" + "READY 0-0\n".repeat(10_000) + "WITHDRAW\n")
     wait(1s)
     for station in ["material", "temperature"] {
       expect send("m1 {station}", "CONFIRM {first}") == "VERIFY {first}\nOK\n"

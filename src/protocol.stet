@@ -35,16 +35,16 @@ pub fn welcome(timeouts: Timeouts) -> Text {
   "OK silence_ms={timeouts.silence.ms()} verify_ms={timeouts.verify.ms()}\n"
 }
 
-// Returns the notice that asks the stations for their next answer, or "" if they've given them all.
-pub fn prompt(barrier: Barrier) -> Text {
+// Returns the notice that asks the station for its next answer, or "" if none is wanted now.
+pub fn prompt(barrier: Barrier, station: Station) -> Text {
   round = barrier.round.id()
   match barrier.phase {
     :gathering => {
       restart = barrier.last_restart else return "ROUND {round}\n"
       "ROUND {round} {restart.cause.name} {station_list(restart.stations)}\n"
     }
-    :verifying => "VERIFY {round}\n"
-    :catching_up | :decided => ""
+    :verifying if barrier.is_asked(station) => "VERIFY {round}\n"
+    :verifying | :catching_up | :decided => ""
   }
 }
 

@@ -23,7 +23,8 @@ pub fn serve_station(edit connection: listener.Connection, name: Name, station: 
   // The only commit that it's told of is the one that's on disk for its changeover.
   claim before protocol.announcement(commit) { last commits.find(name) returned some(commit) }
 
-  // It counts as caught up only if the system has just said that nothing is waiting.
+  // It's asked, or counts as caught up, only if the system has just said that nothing is waiting.
+  claim before Member.ask(_, _) { last Net.peek returned :quiet }
   claim before Member.catch_up(_, _) { last Net.peek returned :quiet }
 
   timeouts = floor.timeouts()
@@ -57,10 +58,17 @@ pub fn serve_station(edit connection: listener.Connection, name: Name, station: 
       continue
     }
 
-    prompt = protocol.prompt(barrier)
+    prompt = protocol.prompt(barrier, station)
     if prompt != last_prompt {
       connection.send(prompt)
       last_prompt = prompt
+      continue
+    }
+
+    // A CONFIRM that's here already can't be an answer to VERIFY. Nothing waits between this and
+    // sending that, the next time around.
+    if member.must_be_asked(barrier) and not has_unread_input(connection) {
+      member.ask(Clock.monotonic())
       continue
     }
 
@@ -95,7 +103,7 @@ fn next_line(
   event = connection.wait_for_more_input_or(
     floor.changes_to(member.name),
     timeout,
-    () => member.barrier().map(protocol.prompt) != prompt,
+    () => member.barrier().map(barrier => protocol.prompt(barrier, member.station)) != prompt,
   )
   if event is not :input or not holds_line(connection.buffered()) { return none }
   connection.read_line(protocol.max_line_size)
