@@ -40,3 +40,30 @@ test "a changeover is verified again if the task that was to save it is stopped"
   run_for_a_while()
   expect floor.find("m1")?.phase == :gathering
 }
+
+// Runs the recorder for this long, and then stops it and all its tasks.
+fn run_until_stopped(time: Duration) {
+  _ = tasks.isolated(() => tasks.all(run, () => {
+    _ = tasks.sleep(time)
+    panic("out of memory")
+  })) catch tasks.StopReport(_) {}
+}
+
+// Each call of the disk takes 2 ms, and the recorder pauses for a second after trouble.
+test "wherever the recorder is stopped, a decided round is either committed or verified again" {
+  sim.allow_panics(2)
+  members = join_all("m1")
+  var round = decide(members)
+  Disk.failing_syncs = each(0, 1)
+  run_until_stopped(1ms * each(0..12))
+  run_until_stopped(each(0s, 1s, 2s) + each(1ms, 3ms, 5ms))
+  run_for_a_while()
+  if commits.find("m1") is none {
+    expect floor.find("m1")?.phase == :gathering
+    round = decide(members)
+    run_for_a_while()
+  }
+
+  // Either way there's one outcome, and no save that was cut short changes it later.
+  expect commits.find("m1")?.round == round and floor.find("m1") is none
+}
