@@ -44,6 +44,8 @@
 - A station that reads slowly is sent only the latest ROUND, and one that stops reading goes silent.
 - While a commit is being saved, a station that joins gets no notice until the outcome is known. If
   the disk can't say whether it was saved, nobody is told anything until it can.
+- A save that's cut short for lack of memory isn't tried again. If it didn't reach the disk, the
+  round restarts with `not_saved`.
 - A changeover that has no connected station and no commit is forgotten, and leaves the listing.
 - A connection that hasn't joined gets `BYE silent` after 60 seconds of silence. So does any
   connection that takes over 30 seconds to send one line.

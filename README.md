@@ -126,7 +126,8 @@ The rest is tested, mostly by running the whole server on a simulated network, d
 - That catching up misses no line, even one that's already in the server's own buffer. So it's
   tested, and not proved, that trouble which arrived before the last CONFIRM stops the commit, and
   that a CONFIRM which arrived before VERIFY was sent is early.
-- That each decided round gets one `Decision`, which is then saved.
+- That each decided round gets one `Decision`, which is then saved. If the task that has it is
+  stopped, as it may be when memory runs short, another takes over and finds out if it was saved.
 - That a lookup finds only what's on disk, and that all stations learn the same outcome, with a
   crash, a power failure or a disk fault at each step of the save.
 - That round ids differ after a restart of the server, or after everyone has left. They begin with

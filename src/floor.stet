@@ -8,6 +8,7 @@ import ./protocol
 
 const barrier_changed = tasks.Notify.new()
 const round_decided = tasks.Notify.new()
+const lost_decision_interval = 1s  // How often to look for one.
 
 pub shared port Floor = SharedState<State>
 
@@ -15,12 +16,15 @@ pub type State {
   timeouts: Timeouts,
   barriers: Table<Name, Barrier> = Table(),
   to_save: Queue<Name> = Queue(),  // The barriers that are decided, until the recorder takes them.
+  // For each decided barrier, the task that took its Decision, if one has.
+  holders: Table<Name, tasks.UnitId?> = Table(),
   session_count: Int = 0,
 }
 
 fn State.visit_tables(edit self, edit visitor: Visitor) {
   @barriers.visit(edit visitor)
   @to_save.visit(edit visitor)
+  @holders.visit(edit visitor)
 }
 
 pub fn new(timeouts: Timeouts) -> SharedState<State> {
@@ -44,6 +48,7 @@ fn State.update<R: Owned>(edit self, edit tx: Tx, name: Name, change: fn(edit Ba
 
   if before.phase is not :decided and barrier.phase is :decided {
     @to_save.push_back(name)
+    @holders.put(name, none)
     tx.wake_all(round_decided)
   }
 
@@ -173,23 +178,59 @@ pub fn Member.barrier(self) -> Barrier? {
 
 // The right to commit one round of one changeover. Only this module can make one, it can't be
 // copied, and `finish` and `reopen` use it up. Until then, its barrier stays decided.
-pub unique type Decision { pub readonly name: Name, pub readonly round: Round }
+pub unique type Decision {
+  pub readonly name: Name,
+  pub readonly round: Round,
+  pub readonly was_lost: Bool,  // An earlier task had it, and may or may not have saved the commit.
+}
 
-fn State.take_decision(edit self) -> Decision? {
-  claim if result is some(decision) {
-    @barriers.get(decision.name) is some(decided)
-      and decided.phase is :decided
-      and decided.round == decision.round
-  }
+fn State.take_decision(edit self, holder: tasks.UnitId) -> Decision? {
+  @hand_decision(try @to_save.pop_front(), holder)
+}
 
-  name = try @to_save.pop_front()
+// This adds no row, so it works even when memory is too short for that.
+fn State.hand_decision(edit self, name: Name, holder: tasks.UnitId) -> Decision {
+  claim @barriers.get(result.name) is some(decided)
+    and decided.phase is :decided
+    and decided.round == result.round
+
   barrier = @barriers.at(name)
-  if barrier.phase is not :decided { panic("only a decided barrier is queued") }
-  Decision { name, round: barrier.round }
+  if barrier.phase is not :decided { panic("only a decided barrier has a decision") }
+  previous = replace(edit @holders.at_to_edit(name), holder)
+  Decision { name, round: barrier.round, was_lost: previous is not none }
 }
 
 pub fn next_decision() -> tasks.Next<Decision> {
-  round_decided.wait_for_item(() => shared_state.change(Floor, (state, _) => state.take_decision()))
+  holder = tasks.current_unit()
+  round_decided.wait_for_item(
+    () => shared_state.change(Floor, (state, _) => state.take_decision(holder))
+  )
+}
+
+// Waits for a decision whose task has ended without using it up. When memory is short, the runtime
+// may stop a task at any point, and its cleanups too, so this looks for what it leaves behind.
+pub fn next_lost_decision() -> tasks.Next<Decision> {
+  holder = tasks.current_unit()
+  loop {
+    if find_lost_decision() is some(name) {
+      return :ok(shared_state.change(Floor, (state, _) => state.hand_decision(name, holder)))
+    }
+
+    if tasks.sleep(lost_decision_interval) is not :woke { return :done }
+  }
+}
+
+fn find_lost_decision() -> Name? {
+  holders = shared_state.read(
+    Floor,
+    state => state.holders.keys().map(name => (copy name, copy state.holders.at(name))),
+  )
+
+  for (name, holder) in holders {
+    if holder is some(task) and task.has_ended() { return name }
+  }
+
+  none
 }
 
 // Forgets a barrier whose commit is on disk, which is where its stations will then find it.
@@ -198,6 +239,7 @@ pub fn finish(take decision: Decision) {
   shared_state.change(Floor, (state, tx) => {
     claim state.leaves_others_alone(old state, name)
 
+    state.holders.remove(name)
     state.barriers.remove(name)
     tx.wake_all(changes_to(name))
   })
@@ -206,8 +248,8 @@ pub fn finish(take decision: Decision) {
 pub fn reopen(take decision: Decision) {
   name = decision.name
   now = Clock.monotonic()
-  _ = shared_state.change(
-    Floor,
-    (state, tx) => state.update(edit tx, name, barrier => barrier.reopen(now)),
-  )
+  shared_state.change(Floor, (state, tx) => {
+    state.holders.remove(name)
+    _ = state.update(edit tx, name, barrier => barrier.reopen(now))
+  })
 }

@@ -9,7 +9,10 @@ import ./floor { Decision }
 const pause_after_failure = 1s
 
 pub fn run() {
-  tasks.workers(floor.next_decision, decision => record(decision))
+  _ = tasks.all(
+    () => tasks.workers(floor.next_decision, decision => record(decision)),
+    () => tasks.workers(floor.next_lost_decision, decision => record(decision)),
+  )
 }
 
 fn record(take decision: Decision) {
@@ -28,19 +31,28 @@ fn record(take decision: Decision) {
     commits.save never called and commits.settle never called and commits.find never called
   }
 
+  // A lost decision isn't saved again. If that failed, it would say nothing of the first try.
+  claim before commits.save(_) { not (old decision).was_lost }
+
   claim before commits.settle() { commits.find never called }
 
   // A barrier is forgotten only once its commit is on disk.
   claim before floor.finish(_) { last commits.find(name) returned some(_) }
 
-  commits.save(decision) catch e {
-    Log.line("can't save the commit of {decision.name}: {e}")
+  var is_in_doubt = decision.was_lost
+  if decision.was_lost {
+    // Whatever stopped the last task would probably stop this one too.
     if tasks.sleep(pause_after_failure) is not :woke { return }
-
-    // While the commit may be on disk, the stations can be told neither to resume nor to start
-    // over.
-    if not e.had_no_effect() and not wait_until_settled() { return }
+  } else {
+    commits.save(decision) catch e {
+      Log.line("can't save the commit of {decision.name}: {e}")
+      if tasks.sleep(pause_after_failure) is not :woke { return }
+      is_in_doubt = not e.had_no_effect()
+    }
   }
+
+  // While the commit may be on disk, the stations can be told neither to resume nor to start over.
+  if is_in_doubt and not wait_until_settled() { return }
 
   if commits.find(decision.name) is none { floor.reopen(decision) } else { floor.finish(decision) }
 }

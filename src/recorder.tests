@@ -1,5 +1,6 @@
 // The runtime may stop any task when memory runs out, which a scene can't simulate. So these tests
 // stop a task that's recording a commit with a panic, which ends it in the same way.
+import runtime
 import sim
 import system { FakeDisk }
 import server/saved_state
@@ -27,16 +28,19 @@ fn decide(members: [Member]) -> Round {
   round
 }
 
+fn lose_decision() {
+  tasks.isolated(() => {
+    if floor.next_decision() is :ok(_) { panic("out of memory") }
+  }) catch tasks.StopReport(_) {}
+}
+
 fn run_for_a_while() { _ = tasks.within(5s, run) }
 
 test "a changeover is verified again if the task that was to save it is stopped" {
   sim.allow_panics(1)
   members = join_all("m1")
   _ = decide(members)
-  tasks.isolated(() => {
-    if floor.next_decision() is :ok(_) { panic("out of memory") }
-  }) catch tasks.StopReport(_) {}
-
+  lose_decision()
   run_for_a_while()
   expect floor.find("m1")?.phase == :gathering
 }
@@ -66,4 +70,14 @@ test "wherever the recorder is stopped, a decided round is either committed or v
 
   // Either way there's one outcome, and no save that was cut short changes it later.
   expect commits.find("m1")?.round == round and floor.find("m1") is none
+}
+
+test "a decision isn't left waiting for memory, whether or not it was lost" {
+  sim.allow_panics(1)
+  members = join_all("m1")
+  _ = decide(members)
+  if each(true, false) { lose_decision() }
+  runtime.simulate_memory_shortage(true)
+  run_for_a_while()
+  expect floor.find("m1")?.phase != :decided
 }
