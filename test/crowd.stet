@@ -7,10 +7,13 @@ import ./harness { Client }
 
 const max_listings_ahead = 50
 
-// Returns how many listings were made while the station's line was waiting.
+// Returns how many listings were made while the station's line was waiting. Every request has to be
+// answered.
 fn listings_ahead(server: exec.Child, operator_count: Int, requests_each: Int) -> Int {
   var station = Client(), operators = List<Client>()
-  round = station.get_ready("m1", "tool")
+  station.send("JOIN m1 tool")
+  _ = station.receive("OK ")
+  (round, _) = station.receive("ROUND ").cut(' ')
   for _ in 0..operator_count {
     var operator = Client()
     operator.send("STATUS")
@@ -42,7 +45,12 @@ fn read_listing(edit operator: Client) -> Text {
 
 fn main() {
   server = harness.start_server()
-  count = listings_ahead(server, 20, 50)
-  if count > max_listings_ahead { panic("a station had to wait for {count} listings") }
+  for operator_count in [1, 20, 1000] {
+    for total in [1000, 2000] {
+      count = listings_ahead(server, operator_count, total / operator_count)
+      if count > max_listings_ahead { panic("a station had to wait for {count} listings") }
+    }
+  }
+
   harness.stop_server(server)
 }
