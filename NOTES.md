@@ -32,7 +32,8 @@
 5. Once any station has been told of a commit, every station that asks is told of the same one, even
    after a power failure.
 6. Trouble on one machine never restarts or commits another machine's changeover.
-7. The operator can see which stations a changeover is waiting for.
+7. The operator can see which stations a changeover is waiting for, and looking never restarts a
+   round.
 
 ## Other rules
 - Any well-formed line counts as a sign of life, even a stale answer. Part of a line doesn't.
@@ -49,6 +50,8 @@
 - A changeover that has no connected station and no commit is forgotten, and leaves the listing.
 - A connection that hasn't joined gets `BYE silent` after 60 seconds of silence. So does any
   connection that takes over 30 seconds to send one line.
+- Operators take turns at the full listing, under 1,000 a second in all, and the stations are heard
+  between turns. `STATUS name` doesn't wait for a turn.
 - There may be 10,000 connections, or as many as fit in memory and open files. More get `BYE full`.
 - Commits are kept forever, at about 250 bytes of memory each. Once memory is 70% full, a JOIN gets
   `BYE full`, unless its changeover has committed.

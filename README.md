@@ -136,7 +136,7 @@ The rest is tested, mostly by running the whole server on a simulated network, d
 
 test/run.stet takes 3,300 machines through the built server at once, fills its 10,000 connections,
 and then kills it. test/held_up.stet pauses the built server while a withdrawal, a close or a reset
-races the last CONFIRM.
+races the last CONFIRM. test/crowd.stet checks that a crowd of operators can't keep a station waiting.
 
 ## The source
 main.stet starts the server. talk.stet takes each connection, and passes it to session.stet for a

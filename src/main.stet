@@ -2,6 +2,7 @@
 // until all three have verified a changeover. README.md describes the protocol.
 import cli
 import net
+import semaphore { Semaphore }
 import system
 import tasks
 import server/listener
@@ -27,6 +28,9 @@ claim never uses floor.join except [session.serve_station]
 claim never uses protocol.announcement except [session.serve_station]
 claim never uses floor.reopen except [recorder.record]
 claim never uses floor.finish except [recorder.record]
+
+// Only a listing looks at every barrier, and it waits for its turn.
+claim never uses floor.all_barriers except [talk.send_listing]
 
 type Timeout = Duration where it >= 1ms, "must be at least 1ms"
 
@@ -59,7 +63,8 @@ fn main() {
   data: Path = options.data?.path() else "data"
   timeouts = Timeouts { silence: options.silence_timeout, verify: options.verify_timeout }
   with saved_state.Store = database.open_in(data, saved_state.Options {}),
-      Floor = floor.new(timeouts) {
+      Floor = floor.new(timeouts),
+      talk.ListingTurn = Semaphore.new(1) {
     database.upkeep().run(() => run_listener(options.listen))
   }
 }

@@ -704,6 +704,17 @@ test "the listing says who is holding up each changeover, and for how long" {
   })
 }
 
+test "an operator that stops reading doesn't hold up another's listing" {
+  with_server(() => {
+    _ = join("m1", "tool")
+    stalled = net.connect("127.0.0.1", scenarios.port)
+    stalled.add("STATUS\n".repeat(2000))
+    wait(5s)
+    expect send("operator", "STATUS").starts_with("OK 1\nm1 gathering ")
+    _ = stalled.next()
+  })
+}
+
 test "a changeover waits for the disk, and once committed it leaves the listing" {
   with_server(() => {
     round = join_all("m1")

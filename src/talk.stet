@@ -1,5 +1,7 @@
 // Handles a connection until it joins a changeover or ends.
 import net
+import semaphore { Semaphore }
+import tasks
 import server/listener
 import ./floor
 import ./protocol
@@ -13,6 +15,9 @@ pub const options: listener.Options = listener.Options {
   shutdown_timeout: 4s,
 }
 
+// The right to make a listing, which one connection has at a time.
+pub shared port ListingTurn = Semaphore
+
 pub fn handle_connection(edit connection: listener.Connection) {
   loop {
     connection.mark_idle()  // A shutdown doesn't wait for a connection that is between requests.
@@ -22,13 +27,26 @@ pub fn handle_connection(edit connection: listener.Connection) {
     request = protocol.parse_request(line) else return connection.send(protocol.bad_line)
     match request {
       :join(name, station) => return session.serve_station(edit connection, name, station)
-      :status => {
-        connection.reserve_memory(floor.barrier_count() * status.memory_per_line)
-        connection.send(status.of_all())
-      }
+      :status => send_listing(edit connection)
       :status_of(name) => connection.send(status.of_one(name))
     }
   }
+}
+
+// A listing takes time for every changeover. So operators take turns, and the stations are heard
+// between turns, or a crowd of operators could make them look silent.
+fn send_listing(edit connection: listener.Connection) {
+  connection.flush()
+  listing = semaphore.with_permit(ListingTurn, () => {
+    _ = tasks.sleep(1ms)
+    connection.reserve_memory(floor.barrier_count() * status.memory_per_line)
+    status.of_all()
+  }) catch tasks.CancelReason(_) {
+    fail listener.EndReason.draining
+  }
+
+  // The turn is over, so an operator that reads slowly holds up nobody.
+  connection.send(listing)
 }
 
 // The listener calls this whenever a connection ends, unless handle_connection returned normally.
