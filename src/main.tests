@@ -590,6 +590,17 @@ test "a shutdown says goodbye to the stations, and doesn't wait for them" {
   })
 }
 
+test "a shutdown doesn't wait for the listings that have been asked for" {
+  with_server(() => {
+    _ = write_bytes("operator", "STATUS\n".repeat(3000), 1ms)
+    since = checkpoint()
+    send_sigterm()
+    expect since.exit_codes() == [0]
+    expect checkpoint().at - since.at < 1000
+    expect receive("operator").ends_with("BYE shutdown\n")
+  })
+}
+
 test "a line that isn't a request closes the connection, and the lines after it aren't run" {
   with_server(() => {
     line = each(

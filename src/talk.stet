@@ -38,6 +38,7 @@ pub fn handle_connection(edit connection: listener.Connection) {
 fn send_listing(edit connection: listener.Connection) {
   connection.flush()
   listing = semaphore.with_permit(ListingTurn, () => {
+    if listener.is_draining() { fail listener.EndReason.draining }
     _ = tasks.sleep(1ms)
     connection.reserve_memory(floor.barrier_count() * status.memory_per_line)
     status.of_all()
