@@ -3,21 +3,31 @@
 ## Open questions
 - **Is a station's first "ready" thrown out too?** SPEC.md throws out "all confirmations". We take
   the safer reading: a restart discards the READYs as well, so every station reports afresh.
+- **Should VERIFY carry a code for CONFIRM to repeat?** It has only the round's id, which the
+  station knows already. A CONFIRM that reaches the server before VERIFY is sent is refused, but one
+  that a faulty station sends unasked counts if it crosses VERIFY on the wire. A code would stop
+  that, and every station would have to change.
 - **When exactly is "the commit"?** When the server has accepted the third confirmation, and then
   found nothing unread on each station's connection. It's announced only once it's on disk, normally
   milliseconds later. A withdrawal in between is told that it's too late, even if a slow disk makes
   that gap long.
 - **What if the server can't catch up on a station?** One that stops reading its replies, or sends
   without any pause, may have a withdrawal waiting. So rule 2 comes before rule 1's promise to
-  resume: the commit waits, and the round restarts when a timeout runs out.
+  resume: its VERIFY or the commit waits, and the round restarts when a timeout runs out.
+- **May a station be silent for longer than the timeout, if the server was held up?** A line is
+  timed from when it's read. So if a station dies just after a line that the server is slow to read,
+  its CONFIRM may count for up to twice the timeout. Timing lines from the server's previous look
+  instead would drop healthy stations after a shorter hold-up.
 - **When does a reconnection count, if the old connection never closed?** When the server reads the
   new JOIN. Until then nothing says whose connection it is, and waiting for every new connection
-  would let one machine hold up all the others. So a CONFIRM that's sent just after it may win.
+  would let one machine hold up all the others. So a CONFIRM that's sent just after it may win,
+  and does if a crowd of other new connections is ahead of the JOIN, as after a network outage.
 - **May a changeover's name be used again?** No. A second changeover of that name couldn't be told
   from a station that reconnects, so it would be told of the old commit, and nothing would be
   verified. Stations must put something unique in the name, such as the work order.
 - **Who may connect?** SPEC.md has no sign-in, so there is none. Whoever can reach the port can act
-  as any station, and can read the status.
+  as any station, and can read the status. Nor is a station's pace limited, so one that withdraws
+  without a pause can write 20 MB of log a second.
 
 ## Rules that must always hold
 1. Production never resumes unless the tool, material and temperature stations each confirmed in the
@@ -39,6 +49,7 @@
 - Any well-formed line counts as a sign of life, even a stale answer. Part of a line doesn't.
 - A line is timed from when the server reads it. So if the server is held up for the silence
   timeout, its stations count as silent, even though they were pinging.
+- After the last CONFIRM, catching up has a verification timeout of its own.
 - An answer that's repeated in its own round gets `OK`, and counts once.
 - A line that's unknown, out of place or over 256 bytes gets `BYE bad_line`. For a station, that's a
   disconnection. A line may end in LF or CR LF.

@@ -11,6 +11,9 @@ be changing over at once, and commits are kept on disk.
 send nothing (`15s`), and `--verify-timeout` is how long the stations have to confirm (`30s`).
 There's no sign-in, so listen only on a network that you trust.
 
+After the first run, set `DATA_THERE=1` in its environment. Otherwise a wrong or missing folder
+starts it with no commits, and a changeover could commit a second time.
+
 ## The protocol
 Each message is a line of words. A station uses one connection for one changeover. Here `>` is what
 the tool station sends:
@@ -136,7 +139,8 @@ The rest is tested, mostly by running the whole server on a simulated network, d
 
 test/run.stet takes 3,300 machines through the built server at once, fills its 10,000 connections,
 and then kills it. test/held_up.stet pauses the built server while a withdrawal, a close or a reset
-races the last CONFIRM. test/crowd.stet checks that a crowd of operators can't keep a station waiting.
+races the last CONFIRM. test/crowd.stet checks that a station doesn't wait behind a crowd of
+operators.
 
 ## The source
 main.stet starts the server. talk.stet takes each connection, and passes it to session.stet for a
