@@ -1,6 +1,7 @@
-// The terms that the whole server shares: a changeover's name, and its rounds.
+// The terms that the whole server shares: a changeover's name, its labels and its rounds.
 
 const max_name_size = 128
+const max_label_size = 32
 
 // Names one changeover of one machine, as in "press-7/order-1042". It's a single word on the wire.
 pub type Name = Text where is_name(it)
@@ -9,6 +10,9 @@ fn is_name(text: Str) -> Bool {
   1 <= text.size <= max_name_size
     and text.bytes.all(c => c is 'a'..='z' | 'A'..='Z' | '0'..='9' | '-' | '_' | '.' | ':' | '/')
 }
+
+// A machine, a mold, a resin or a station's reading.
+pub type Label = Text where is_name(it) and it.size <= max_label_size
 
 // One attempt at getting the three stations to agree. The number counts up at each restart. The
 // series is drawn at random whenever the count begins again, as it does after the server restarts,
