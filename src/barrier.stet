@@ -7,9 +7,13 @@
 // and the round is decided only once the server has caught up on all three again. Any trouble
 // before that starts a new round from nothing.
 //
+// If the changeover has a plan, an answer counts only with a reading that fits it. A round has one
+// plan from start to end.
+//
 // Each method applies the timeouts before anything else, so a timer that fires late can't let a
 // silent station's confirmation count.
-import ./changeover { Round, Series }
+import ./changeover { Label, Round, Series }
+import ./plan { Plan, Readings }
 
 pub type Station = tool | material | temperature
 
@@ -31,23 +35,36 @@ pub data Seat {
   progress: Progress = :joined,
   is_asked: Bool = false,      // It has been told to verify this round.
   is_caught_up: Bool = false,  // Its connection has had nothing unread since the last CONFIRM.
+  reading: Label? = none,      // Its latest, in any round, whether or not that fitted.
 }
 
 // Once a round is decided, its commit is being saved, and no station can undo it.
 pub type Phase = gathering | verifying | catching_up | decided
 
-pub type Cause = withdrew | disconnected | replaced | silent | no_answer | not_saved
+pub type Cause =
+  | withdrew
+  | disconnected
+  | replaced
+  | silent
+  | no_answer
+  | not_saved
+  | mismatch
+  | replanned
+
+// If it names no station, an operator caused it.
 pub data Restart { cause: Cause, stations: List<Station> }
 
 // A withdrawal has no round, since it has to be heeded however late it comes.
-pub type Message = ready(Round) | confirm(Round) | withdraw | ping
+pub type Message = ready(Round, Label?) | confirm(Round, Label?) | withdraw | ping
 
 pub type Reply =
   | ok
-  | stale     // The answer is for some other round.
-  | early     // The station confirmed before it was asked to verify.
-  | too_late  // The station withdrew after the round was decided.
-  | unseated  // This connection no longer speaks for the station.
+  | stale      // The answer is for some other round.
+  | early      // The station confirmed before it was asked to verify.
+  | mismatch   // The reading is missing, or doesn't fit the plan.
+  | unplanned  // There's a reading, and no plan to check it against.
+  | too_late   // The station withdrew, or had a mismatch, after the round was decided.
+  | unseated   // This connection no longer speaks for the station.
 
 pub type Barrier {
   pub readonly timeouts: Timeouts,
@@ -55,8 +72,28 @@ pub type Barrier {
   pub readonly phase: Phase = :gathering,
   pub readonly phase_began: MonotonicTime,
   pub readonly last_restart: Restart? = none,
+  pub readonly plan: Plan?,
+  // The reading in each station's last CONFIRM that counted, which a decision's commit keeps.
+  pub readonly confirmed: Readings = [none, none, none],
   seats: [Seat?; 3] = [none, none, none],
 }
+  // No confirmation stands, and no round is decided, on a reading that doesn't fit the plan.
+  claim every station: Station {
+    if @has(station, :confirmed) or @phase is :decided {
+      @allows(station, @confirmed[Int(station)])
+    }
+  }
+
+  // A round keeps its plan, and only an operator's plan takes its place.
+  claim every method { @plan == old @plan or @round != old @round }
+  claim every method except [replan, reopen] { @plan == old @plan }
+
+  // Only a station's own message can change a reading.
+  claim every method except [hear] { @confirmed == old @confirmed }
+  claim every method except [join, hear] {
+    every station: Station { @keeps_reading(old self, station) }
+  }
+
   // Nobody has confirmed before being asked, and nobody is asked until all three are ready.
   claim every station: Station {
     if @has(station, :confirmed) { @was_asked(station) }
@@ -119,10 +156,11 @@ pub type Barrier {
     if old @phase is :decided { @phase is :decided and @round == old @round }
   }
 
-pub fn Barrier.new(series: Series, timeouts: Timeouts, now: MonotonicTime) -> Barrier {
+pub fn Barrier.new(series: Series, timeouts: Timeouts, plan: Plan?, now: MonotonicTime) -> Barrier {
   claim result.is_blank() and result.is_empty() and result.timeouts == timeouts
+  claim result.plan == plan
 
-  Barrier { timeouts, round: Round { series, number: 1 }, phase_began: now }
+  Barrier { timeouts, plan, round: Round { series, number: 1 }, phase_began: now }
 }
 
 pub fn Barrier.seat(self, station: Station) -> Seat? { @seats[Int(station)] }
@@ -260,24 +298,36 @@ pub fn Barrier.hear(
   spec is_speaker = old @holds(station, session) and not old @has_gone_silent(station, now)
   spec withdraws =
     message is :withdraw and old @phase is not :decided and old @holds(station, session)
-  spec readies = is_heeded and old @phase is :gathering and message == :ready(old @round)
+  spec given = message.given_reading()
+  spec is_allowed = old @allows(station, given)
+  spec is_mismatch = old @plan is not none and not is_allowed
+  spec backs_out = is_heeded
+    and old @phase is not :decided
+    and old @has_answered(station)
+    and message.answers(old @round)
+    and is_mismatch
+  spec readies =
+    is_heeded and old @phase is :gathering and message == :ready(old @round, given) and is_allowed
   spec confirms = is_heeded
     and old @phase is :verifying
     and old @was_asked(station)
-    and message == :confirm(old @round)
+    and message == :confirm(old @round, given)
+    and is_allowed
 
   // **Confirming.** Catching up begins exactly when the last of the three confirmations comes in
   // time.
   claim (@phase is :catching_up and old @phase is not :catching_up)
     == (confirms and every other: Station { other == station or old @has(other, :confirmed) })
 
-  // **Answers.** The only new answer is the speaker's own, and it names the current round.
+  // **Answers.** The only new answer is the speaker's own, and it names the current round and
+  // has a reading that's allowed.
   claim every other: Station {
     @keeps_answer(old self, other)
       or (other == station and confirms and @has(station, :confirmed))
       or (other == station
         and old @holds(station, session)
-        and message == :ready(@round)
+        and message == :ready(@round, given)
+        and is_allowed
         and @has(station, :ready))
   }
 
@@ -289,27 +339,57 @@ pub fn Barrier.hear(
         == every other: Station { other == station or old @has(other, :ready) }
   }
 
-  // **Trouble.** A withdrawal or a timeout ends the round, and nothing else does.
-  claim (@round != old @round) == (withdraws or old @is_overdue(now))
-  claim if withdraws { @started_over(old self) }
+  // **Trouble.** A withdrawal, a ready station's mismatch or a timeout ends the round, and nothing
+  // else does.
+  claim (@round != old @round) == (withdraws or backs_out or old @is_overdue(now))
+  claim if withdraws or backs_out { @started_over(old self) }
+
+  // **Readings.** What's kept for the commit is each station's last CONFIRM before the decision.
+  claim every other: Station {
+    is_new = other == station
+      and message is :confirm(_, _)
+      and result is :ok
+      and old @phase is not :decided
+    @confirmed[Int(other)] == if is_new { given } else { (old @confirmed)[Int(other)] }
+  }
+
+  claim every other: Station {
+    if other == station and result is not :unseated | :stale and given is not none {
+      @seats[Int(other)]?.reading == given
+    } else {
+      @keeps_reading(old self, other)
+    }
+  }
 
   // **Replies.** Each refusal is given exactly when README.md says, and all else gets OK.
   claim (result is :unseated) == not is_speaker
   claim (result is :stale)
-    == (is_speaker and message is :ready(named) | :confirm(named) and named != @round)
+    == (is_speaker
+      and message is :ready(named, _) | :confirm(named, _)
+      and named != @round
+      and not backs_out)
+  claim (result is :mismatch)
+    == (backs_out
+      or (is_speaker and message.answers(@round) and is_mismatch and @phase is not :decided))
+  claim (result is :unplanned)
+    == (is_speaker and message.answers(@round) and @plan is none and given is not none)
   claim (result is :early)
     == (is_speaker
-      and message == :confirm(@round)
+      and message == :confirm(@round, given)
+      and is_allowed
       and @phase is not :decided
       and not @was_asked(station))
-  claim (result is :too_late) == (is_speaker and message is :withdraw and old @phase is :decided)
+  claim (result is :too_late)
+    == (is_speaker
+      and old @phase is :decided
+      and (message is :withdraw or (message.answers(@round) and is_mismatch)))
 
   // A station can rely on OK: its withdrawal has ended the round, or its answer stands.
   claim if result is :ok {
     match message {
       :withdraw => @started_over(old self)
-      :ready(_) => @has_answered(station) or old @phase is :decided
-      :confirm(_) => @has(station, :confirmed) or old @phase is :decided
+      :ready(_, _) => @has_answered(station) or old @phase is :decided
+      :confirm(_, _) => @has(station, :confirmed) or old @phase is :decided
       :ping => true
     }
   }
@@ -328,14 +408,25 @@ pub fn Barrier.hear(
   if not @is_seated(station, session) { return :unseated }
   if edit @seats[Int(station)] is some(seat) { seat.heard_at = now }
 
+  if message is :ready(round, reading) | :confirm(round, reading) {
+    if round != @round { return :stale }
+    if reading is not none and edit @seats[Int(station)] is some(seat) { seat.reading = reading }
+    match @plan {
+      some(plan) => if not plan.setup.fits(station, reading) { return @refuse(station, now) }
+      none => if reading is not none { return :unplanned }
+    }
+  }
+
   match message {
-    :ready(round) | :confirm(round) if round != @round => return :stale
-    :ready(_) => if @phase is :gathering { @accept(station, :ready, :verifying, now) }
-    :confirm(_) => match @phase {
+    :ready(_, _) => if @phase is :gathering { @accept(station, :ready, :verifying, now) }
+    :confirm(_, reading) => match @phase {
       :gathering => return :early
       :verifying if not @is_asked(station) => return :early
-      :verifying => @accept(station, :confirmed, :catching_up, now)
-      :catching_up | :decided => {}
+      :verifying | :catching_up => {
+        @confirmed[Int(station)] = reading
+        if @phase is :verifying { @accept(station, :confirmed, :catching_up, now) }
+      }
+      :decided => {}
     }
     :withdraw if @phase is :decided => return :too_late
     :withdraw => @restart(:withdrew, [station], now)
@@ -404,21 +495,45 @@ pub fn Barrier.catch_up(edit self, station: Station, session: SessionId, now: Mo
   }
 }
 
-// Gives up a decision whose commit certainly wasn't saved. Saving it later would resume production
-// on confirmations that have gone stale, so the stations verify again.
-pub fn Barrier.reopen(edit self, now: MonotonicTime) {
-  claim @started_over(old self)
+// Starts over under a new plan. A round that's decided keeps its plan until it's reopened.
+pub fn Barrier.replan(edit self, plan: Plan, now: MonotonicTime) {
+  spec is_new = old @phase is not :decided and old @plan != some(plan)
+
+  claim @plan == if is_new { some(plan) } else { old @plan }
+  claim if is_new or old @is_overdue(now) { @started_over(old self) } else { @round == old @round }
   claim every station: Station { @stays_unless_silent(old self, station, now) }
 
   @apply_timeouts(now)
-  @restart(:not_saved, Station.all, now)
+  if @phase is :decided or @plan == some(plan) { return }
+  @restart(:replanned, [], now)
+  @plan = plan
+}
+
+// Gives up a decision whose commit certainly wasn't saved. Saving it later would resume production
+// on confirmations that have gone stale, so the stations verify again, under the plan that's in
+// force now.
+pub fn Barrier.reopen(edit self, plan: Plan?, now: MonotonicTime) {
+  claim @started_over(old self) and @plan == plan
+  claim every station: Station { @stays_unless_silent(old self, station, now) }
+
+  @apply_timeouts(now)
+  if plan == @plan { @restart(:not_saved, Station.all, now) } else { @restart(:replanned, [], now) }
+  @plan = plan
+}
+
+// Answers a mismatch. A station that had said it was ready has now shown that it isn't.
+fn Barrier.refuse(edit self, station: Station, now: MonotonicTime) -> Reply {
+  if @phase is :decided { return :too_late }
+  if @seat(station)?.progress is some(:ready | :confirmed) { @restart(:mismatch, [station], now) }
+  :mismatch
 }
 
 // Records a station's answer, and moves on to the next phase if it was the last one missing.
 fn Barrier.accept(edit self, station: Station, answer: Progress, next: Phase, now: MonotonicTime) {
   proved require (@phase, answer, next) is (:gathering, :ready, :verifying)
     | (:verifying, :confirmed, :catching_up)
-  proved require answer is :ready or @was_asked(station)
+  proved require answer is :ready
+    or (@was_asked(station) and @allows(station, @confirmed[Int(station)]))
 
   if edit @seats[Int(station)] is some(seat) { seat.progress = answer }
   if @seats.all(place => place?.progress == answer) {
@@ -448,6 +563,20 @@ fn Barrier.restart(edit self, cause: Cause, take stations: List<Station>, now: M
 
 // ## Terms for the claims
 // These share no code with the rules above, so that one slip can't change both.
+
+spec fn Message.answers(self, round: Round) -> Bool {
+  self is :ready(named, _) | :confirm(named, _) and named == round
+}
+
+spec fn Message.given_reading(self) -> Label? {
+  if self is :ready(_, reading) | :confirm(_, reading) { reading } else { none }
+}
+
+// With a plan, the reading has to fit it. Without one, there mustn't be a reading.
+spec fn Barrier.allows(self, station: Station, reading: Label?) -> Bool {
+  plan = @plan else return reading is none
+  plan.setup.is_met_by(station, reading)
+}
 
 spec fn Barrier.holds(self, station: Station, session: SessionId) -> Bool {
   @seats[Int(station)] is some(seat) and seat.session == session
@@ -504,6 +633,11 @@ spec fn Barrier.keeps_clock(self, before: Barrier, station: Station) -> Bool {
   before.seats[Int(station)] is some(was)
     and was.session == seat.session
     and was.heard_at == seat.heard_at
+}
+
+spec fn Barrier.keeps_reading(self, before: Barrier, station: Station) -> Bool {
+  seat = @seats[Int(station)] else return true
+  before.seats[Int(station)] is some(was) and was.reading == seat.reading
 }
 
 spec fn Barrier.has_gone_silent(self, station: Station, now: MonotonicTime) -> Bool {

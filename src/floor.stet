@@ -42,8 +42,8 @@ fn State.update<R: Owned>(edit self, edit tx: Tx, name: Name, change: fn(edit Ba
   outcome = change(edit barrier)
 
   if barrier.round != before.round and barrier.last_restart is some(restart) {
-    stations = protocol.station_list(restart.stations)
-    tx.log_after_commit("restarted {name} {before.round.id()}: {restart.cause.name} {stations}")
+    culprits = protocol.culprits(restart)
+    tx.log_after_commit("restarted {name} {before.round.id()}: {restart.cause.name} {culprits}")
   }
 
   if before.phase is not :decided and barrier.phase is :decided {
@@ -103,7 +103,7 @@ pub fn join(name: Name, station: Station, now: MonotonicTime) -> Member {
     claim state.leaves_others_alone(old state, name)
 
     if not state.barriers.has(name) {
-      state.barriers.put(name, Barrier(random_series(), state.timeouts, now))
+      state.barriers.put(name, Barrier(random_series(), state.timeouts, none, now))
     }
 
     state.session_count += 1
@@ -250,6 +250,6 @@ pub fn reopen(take decision: Decision) {
   now = Clock.monotonic()
   shared_state.change(Floor, (state, tx) => {
     state.holders.remove(name)
-    _ = state.update(edit tx, name, barrier => barrier.reopen(now))
+    _ = state.update(edit tx, name, barrier => barrier.reopen(none, now))
   })
 }

@@ -102,6 +102,17 @@ test "a CONFIRM that comes with the last READY is early" {
   })
 }
 
+test "a reading is 1 to 32 of a name's characters, and is refused if there's no plan" {
+  with_server(() => {
+    round = round_in(join("m1", "tool"))
+    word = each("READY", "CONFIRM")
+    expect send("m1 tool", "{word} {round} {"x".repeat(32)}") == "ERR unplanned\n"
+    expect send("m1 tool", "{word} 0-0 M-88") == "ERR stale\n"
+    expect send("m1 tool", "{word} {round} {each("x".repeat(33), "?", "a,b", "a b")}")
+      == "BYE bad_line\n"
+  })
+}
+
 test "a connection that closes, or is closed for a bad line, starts a new round" {
   with_server(() => {
     first = join_all("m1")

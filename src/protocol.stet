@@ -1,6 +1,6 @@
 // The lines that clients and the server exchange. README.md describes the protocol.
-import ./barrier { Barrier, Message, Station, Timeouts }
-import ./changeover { Name, Round }
+import ./barrier { Barrier, Message, Restart, Station, Timeouts }
+import ./changeover { Label, Name, Round }
 import ./commits { Commit }
 
 pub const max_line_size = 256
@@ -22,8 +22,10 @@ pub fn parse_request(line: [u8]) -> Request? {
 // Parses a line from a station that has joined.
 pub fn parse_message(line: [u8]) -> Message? {
   match (try line.utf8()).words().list() {
-    ["READY", round] => :ready(try Round.from_id(round))
-    ["CONFIRM", round] => :confirm(try Round.from_id(round))
+    ["READY", round] => :ready(try Round.from_id(round), none)
+    ["READY", round, reading] => :ready(try Round.from_id(round), try Label.of(reading))
+    ["CONFIRM", round] => :confirm(try Round.from_id(round), none)
+    ["CONFIRM", round, reading] => :confirm(try Round.from_id(round), try Label.of(reading))
     ["WITHDRAW"] => :withdraw
     ["PING"] => :ping
     else => none
@@ -41,7 +43,7 @@ pub fn prompt(barrier: Barrier, station: Station) -> Text {
   match barrier.phase {
     :gathering => {
       restart = barrier.last_restart else return "ROUND {round}\n"
-      "ROUND {round} {restart.cause.name} {station_list(restart.stations)}\n"
+      "ROUND {round} {restart.cause.name} {culprits(restart)}\n"
     }
     :verifying if barrier.is_asked(station) => "VERIFY {round}\n"
     :verifying | :catching_up | :decided => ""
@@ -49,5 +51,9 @@ pub fn prompt(barrier: Barrier, station: Station) -> Text {
 }
 
 pub fn announcement(commit: Commit) -> Text { "COMMITTED {commit.round.id()} {commit.at}\n" }
+
+pub fn culprits(restart: Restart) -> Text {
+  if restart.stations.is_empty() { "operator" } else { station_list(restart.stations) }
+}
 
 pub fn station_list(stations: [Station]) -> Text { stations.map(station => station.name).join(",") }

@@ -21,9 +21,9 @@ fn join_all(name: Name) -> List<Member> {
 fn decide(members: [Member]) -> Round {
   now = Clock.monotonic()
   round = members[0].barrier()?.round else panic("they have no barrier")
-  for member in members { expect member.say(:ready(round), now) == :ok }
+  for member in members { expect member.say(:ready(round, none), now) == :ok }
   for member in members { member.ask(now) }
-  for member in members { expect member.say(:confirm(round), now) == :ok }
+  for member in members { expect member.say(:confirm(round, none), now) == :ok }
   for member in members { member.catch_up(now) }
   round
 }

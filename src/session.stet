@@ -85,6 +85,8 @@ pub fn serve_station(edit connection: listener.Connection, name: Name, station: 
       :ok => connection.send("OK\n")
       :stale => connection.send("ERR stale\n")
       :early => connection.send("ERR early\n")
+      :mismatch => connection.send("ERR mismatch\n")
+      :unplanned => connection.send("ERR unplanned\n")
       :too_late => connection.send("ERR too_late\n")
       :unseated => continue  // The top of the loop says why.
     }

@@ -45,7 +45,7 @@ fn describe(barrier: Barrier, now: MonotonicTime) -> Text {
   }
 
   if barrier.last_restart is some(restart) {
-    line.add(" last_restart={restart.cause.name}:{station_list(restart.stations)}")
+    line.add(" last_restart={restart.cause.name}:{protocol.culprits(restart)}")
   }
 
   line
