@@ -1,15 +1,35 @@
-// The changeovers that have committed. This is all that the server saves, and it's the only source
-// of the outcome that a client is told.
+// All that the server saves: the open plans, and the changeovers that have committed. It's the only
+// source of the outcome that a client is told.
+//
+// Changes take effect one after another, so this is also where races are settled. A decided round
+// commits only if its plan is still the one in force.
 import server/rules
 import server/saved_state
 import server/store
-import ./changeover { Name, Round }
+import ./barrier { Station }
+import ./changeover { Label, Name, Round }
 import ./floor { Decision }
+import ./plan { Plan, Readings, Setup }
 
-pub data Commit { round: Round, at: Moment }
+const max_open_plans = 10_000
+
+// The box keeps a commit that had no plan small.
+pub data Commit { round: Round, at: Moment, check: Box<Check>? = none }
+pub data Check { setup: Setup, readings: Readings }
+
+// What an operator may ask for, and what it's told.
+pub type Order = plan(Setup)
+pub type Answer = ok | committed | busy(Name) | full | not_saved
+
+data PlanIndexes { machine: store.Index<Label> }
+
+PlanIndexes is store.Indexes<Name, Plan> {
+  fn add_keys(edit self, _name: Name, plan: Plan) { @machine.add_unique(plan.setup.machine) }
+}
 
 pub type State {
   commits: store.Table<Name, Commit> = store.Table(),
+  plans: store.Table<Name, Plan, store.InMemory, PlanIndexes> = store.Table(),  // The open ones.
   settle_count: Int = 0,  // This only gives `settle` something to write.
 }
 
@@ -23,33 +43,128 @@ pub State is saved_state.Stored {
     kept_commits_are_final =
       tx.keeps_rule("a commit is never changed or removed", commits_are_final)
     proved require kept_commits_are_final
+
+    commits_fit = after.commits.all_changes(
+      before.commits,
+      (name, _, row) => row is some(commit) and commit.fits(before.plans.get(name)),
+    )
+    kept_commits_fit = tx.keeps_rule("a commit's readings fit the plan in force", commits_fit)
+    proved require kept_commits_fit
+
+    plans_are_open = after.plans.all_changes(
+      before.plans,
+      (name, _, plan) => (plan is none) == after.has_outcome(name),
+    )
+    kept_plans_are_open = tx.keeps_rule("a plan is open until it has an outcome", plans_are_open)
+    proved require kept_plans_are_open
+
+    machines_have_one_plan = after.plans.all_new_values(
+      before.plans,
+      plan => plan.setup.machine,
+      machine => after.plans.count_by(it => it.machine, machine) == 1,
+    )
+    kept_machines_have_one_plan =
+      tx.keeps_rule("a machine has one open plan at most", machines_have_one_plan)
+    proved require kept_machines_have_one_plan
   }
 }
+
+fn Commit.fits(self, in_force: Plan?) -> Bool {
+  plan = in_force else return @check is none
+  @check is some(check)
+    and check.setup == plan.setup
+    and Station.all.all(station => plan.setup.fits(station, check.readings[Int(station)]))
+}
+
+fn State.has_outcome(self, name: Name) -> Bool { @commits.has(name) }
 
 // Returns the changeover's commit, if it has one that's safely on disk.
 pub fn find(name: Name) -> Commit? { database.state().commits.get(name) }
 
-// Saves the commit of a decided round, and returns once it's on disk. If this fails, the commit may
-// still have been saved, unless the failure says that it had no effect.
+// Returns the changeover's open plan, if it has one that's safely on disk.
+pub fn find_plan(name: Name) -> Plan? { database.state().plans.get(name) }
+
+// Saves the commit of a decided round, unless an operator's order has overtaken it, and returns
+// once it's on disk. If this fails, the commit may still have been saved, unless the failure says
+// that it had no effect.
 pub fn save(decision: Decision) {
   database.change(rules.no_caller(), (state, tx) => {
     // All that's added is the decided round, under its own changeover's name.
     claim state.commits.differs_only_at(old state.commits, decision.name)
     claim if (old state.commits).row(decision.name) is none {
-      state.commits.row(decision.name)?.round == decision.round
+      is_in_force = (old state.plans).row(decision.name) == decision.plan
+      match state.commits.row(decision.name) {
+        some(commit) => is_in_force
+          and commit.round == decision.round
+          and (commit.check is none or commit.check?.readings == decision.readings)
+        none => not is_in_force
+      }
     }
 
-    if state.commits.has(decision.name) { return }
-    state.commits.insert(decision.name, Commit { round: decision.round, at: tx.now })
+    if state.has_outcome(decision.name) or state.plans.get(decision.name) != decision.plan {
+      return
+    }
+
+    check =
+      decision.plan.map(plan => Box.of(Check { setup: plan.setup, readings: decision.readings }))
+    state.commits.insert(decision.name, Commit { round: decision.round, at: tx.now, check })
+    state.plans.remove(decision.name)
     tx.log_after_commit("committed {decision.name} {decision.round.id()}")
   })
+}
+
+// Returns the answer to an order that changes nothing, or none if it has to be carried out.
+fn State.answer_to(self, name: Name, order: Order, has_memory: Bool) -> Answer? {
+  if @commits.has(name) { return :committed }
+
+  :plan(setup) = order
+  current = @plans.get(name)
+  if current?.setup == setup { return :ok }
+  if @plans.find(it => it.machine, setup.machine) is some((other, _)) and other != name {
+    return :busy(other)
+  }
+
+  if not has_memory or (current is none and @plans.size() >= max_open_plans) { return :full }
+  none
+}
+
+fn State.carry_out(
+  edit self,
+  edit tx: saved_state.Tx,
+  name: Name,
+  order: Order,
+  has_memory: Bool,
+) -> Answer {
+  if @answer_to(name, order, has_memory) is some(answer) { return answer }
+
+  :plan(setup) = order
+  @plans.put(name, Plan { setup, revision: (@plans.get(name)?.revision else 0) + 1 })
+  tx.log_after_commit(
+    "planned {name} {setup.machine} {setup.mold} {setup.resin} {setup.heat.range()}"
+  )
+  :ok
+}
+
+// Carries out an order, and returns once all that the answer rests on is on disk. If this fails,
+// the order may still have been saved, unless the failure says that it had no effect.
+pub fn save_order(name: Name, order: Order, has_memory: Bool) -> Answer {
+  database.change(rules.no_caller(), (state, tx) => {
+    claim identical(state.commits, old state.commits)
+
+    state.carry_out(edit tx, name, order, has_memory)
+  })
+}
+
+// Answers an order by what's on disk, once its save has failed and can no longer take effect.
+pub fn answer_from_disk(name: Name, order: Order, has_memory: Bool) -> Answer {
+  database.state().answer_to(name, order, has_memory) else :not_saved
 }
 
 // Settles the earlier saves that ended in doubt. Changes reach the disk in order, so once this one
 // has, each of those is either there for `find` to see, or gone for good.
 pub fn settle() {
   database.change(rules.no_caller(), (state, tx) => {
-    claim identical(state.commits, old state.commits)
+    claim identical(state.commits, old state.commits) and identical(state.plans, old state.plans)
 
     tx.allow_when_full()
     state.settle_count += 1

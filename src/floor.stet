@@ -4,6 +4,7 @@ import shared_state { Queue, SharedState, Table, Tx, Visitor }
 import tasks
 import ./barrier { Barrier, Message, Reply, SessionId, Station, Timeouts }
 import ./changeover { Name, Round, Series }
+import ./plan { Plan, Readings }
 import ./protocol
 
 const barrier_changed = tasks.Notify.new()
@@ -98,12 +99,13 @@ pub unique type Member {
   session: SessionId,
 } cleanup leave(name, station, session)
 
-pub fn join(name: Name, station: Station, now: MonotonicTime) -> Member {
+// The plan is for a new barrier. One that exists gets its plans from `replan` and `reopen`.
+pub fn join(name: Name, station: Station, plan: Plan?, now: MonotonicTime) -> Member {
   session = shared_state.change(Floor, (state, tx) => {
     claim state.leaves_others_alone(old state, name)
 
     if not state.barriers.has(name) {
-      state.barriers.put(name, Barrier(random_series(), state.timeouts, none, now))
+      state.barriers.put(name, Barrier(random_series(), state.timeouts, plan, now))
     }
 
     state.session_count += 1
@@ -181,8 +183,13 @@ pub fn Member.barrier(self) -> Barrier? {
 pub unique type Decision {
   pub readonly name: Name,
   pub readonly round: Round,
+  pub readonly plan: Plan?,
+  pub readonly readings: Readings,
   pub readonly was_lost: Bool,  // An earlier task had it, and may or may not have saved the commit.
 }
+  claim if @plan is some(plan) {
+    every station: Station { plan.setup.is_met_by(station, @readings[Int(station)]) }
+  }
 
 fn State.take_decision(edit self, holder: tasks.UnitId) -> Decision? {
   @hand_decision(try @to_save.pop_front(), holder)
@@ -193,11 +200,19 @@ fn State.hand_decision(edit self, name: Name, holder: tasks.UnitId) -> Decision 
   claim @barriers.get(result.name) is some(decided)
     and decided.phase is :decided
     and decided.round == result.round
+    and decided.plan == result.plan
+    and decided.confirmed == result.readings
 
   barrier = @barriers.at(name)
   if barrier.phase is not :decided { panic("only a decided barrier has a decision") }
   previous = replace(edit @holders.at_to_edit(name), holder)
-  Decision { name, round: barrier.round, was_lost: previous is not none }
+  Decision {
+    name,
+    round: barrier.round,
+    plan: barrier.plan,
+    readings: barrier.confirmed,
+    was_lost: previous is not none,
+  }
 }
 
 pub fn next_decision() -> tasks.Next<Decision> {
@@ -245,11 +260,11 @@ pub fn finish(take decision: Decision) {
   })
 }
 
-pub fn reopen(take decision: Decision) {
+pub fn reopen(take decision: Decision, plan: Plan?) {
   name = decision.name
   now = Clock.monotonic()
   shared_state.change(Floor, (state, tx) => {
     state.holders.remove(name)
-    _ = state.update(edit tx, name, barrier => barrier.reopen(none, now))
+    _ = state.update(edit tx, name, barrier => barrier.reopen(plan, now))
   })
 }

@@ -15,8 +15,13 @@ import ./recorder
 import ./session
 import ./talk
 
-// The store changes in just these two ways, and only a Decision can undo a decided round.
-claim never uses saved_state.Database.change except [commits.save, commits.settle]
+// The store changes in just these three ways, and only a Decision can undo a decided round.
+claim never uses saved_state.Database.change except [
+  commits.save,
+  commits.save_order,
+  commits.settle,
+]
+
 claim never uses barrier.Barrier.reopen except [floor.reopen]
 
 // Each of these has one caller, so the claims there can't be bypassed.

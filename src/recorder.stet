@@ -19,7 +19,7 @@ fn record(take decision: Decision) {
   spec name = (old decision).name
 
   // The stations start over only if the commit isn't on disk, and no save can still put it there.
-  claim before floor.reopen(_) {
+  claim before floor.reopen(_, _) {
     (last commits.find(name) returned none)
       and (commits.save returned _
         or commits.settle returned _
@@ -54,7 +54,11 @@ fn record(take decision: Decision) {
   // While the commit may be on disk, the stations can be told neither to resume nor to start over.
   if is_in_doubt and not wait_until_settled() { return }
 
-  if commits.find(decision.name) is none { floor.reopen(decision) } else { floor.finish(decision) }
+  if commits.find(decision.name) is none {
+    floor.reopen(decision, commits.find_plan(decision.name))
+  } else {
+    floor.finish(decision)
+  }
 }
 
 // Returns false if the server is stopping. Its next run then goes by what it finds on disk.

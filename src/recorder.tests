@@ -8,22 +8,29 @@ import ./barrier { Message, Station, Timeouts }
 import ./changeover { Name, Round }
 import ./commits { database }
 import ./floor { Floor, Member }
+import ./plan { Heat, Readings, Setup }
 
 with Fs, Disk, FileInfo, FileControl = FakeDisk.new()
 with saved_state.Store = database.open_in("data")
 with Floor = floor.new(Timeouts { silence: 1h, verify: 1h })
 
 fn join_all(name: Name) -> List<Member> {
-  Station.all.map(station => floor.join(name, station, Clock.monotonic()))
+  Station.all.map(station => floor.join(name, station, commits.find_plan(name), Clock.monotonic()))
 }
 
 // Takes the members' current round as far as its decision, and returns it.
 fn decide(members: [Member]) -> Round {
   now = Clock.monotonic()
   round = members[0].barrier()?.round else panic("they have no barrier")
-  for member in members { expect member.say(:ready(round, none), now) == :ok }
+  readings: Readings = if members[0].barrier()?.plan is none {
+    [none, none, none]
+  } else {
+    ["M-88", "PP", "230"]
+  }
+
+  for i, member in members { expect member.say(:ready(round, readings[i]), now) == :ok }
   for member in members { member.ask(now) }
-  for member in members { expect member.say(:confirm(round, none), now) == :ok }
+  for i, member in members { expect member.say(:confirm(round, readings[i]), now) == :ok }
   for member in members { member.catch_up(now) }
   round
 }
@@ -80,4 +87,30 @@ test "a decision isn't left waiting for memory, whether or not it was lost" {
   runtime.simulate_memory_shortage(true)
   run_for_a_while()
   expect floor.find("m1")?.phase != :decided
+}
+
+const setup = Setup { machine: "p7", mold: "M-88", resin: "PP", heat: Heat { low: 225, high: 235 } }
+
+fn save_plan(planned: Setup) { expect commits.save_order("m1", :plan(planned), true) == :ok }
+
+test "a commit keeps its plan and readings, and closes the plan" {
+  save_plan(setup)
+  members = join_all("m1")
+  _ = decide(members)
+  run_for_a_while()
+  check = commits.find("m1")?.check else panic("it didn't commit with a plan")
+  expected: Readings = ["M-88", "PP", "230"]
+  expect check.setup == setup and check.readings == expected and commits.find_plan("m1") is none
+}
+
+test "a decided round doesn't commit if a plan has overtaken it, even one that its readings fit" {
+  if each(true, false) { save_plan(setup) }
+  members = join_all("m1")
+  _ = decide(members)
+  save_plan(Setup { ..setup, mold: "M-90" })
+  save_plan(setup)
+  run_for_a_while()
+  expect commits.find("m1") is none
+  expect floor.find("m1")?.last_restart?.cause == :replanned
+  expect floor.find("m1")?.plan == commits.find_plan("m1")
 }

@@ -16,7 +16,7 @@ import ./protocol
 
 pub fn serve_station(edit connection: listener.Connection, name: Name, station: Station) {
   // A station joins only its own changeover, and only if that hasn't committed.
-  claim before floor.join(joined, seated, _) {
+  claim before floor.join(joined, seated, _, _) {
     joined == name and seated == station and last commits.find(name) returned none
   }
 
@@ -38,7 +38,7 @@ pub fn serve_station(edit connection: listener.Connection, name: Name, station: 
   if not config.has_memory_for_growth() { fail listener.EndReason.full }
 
   var heard_at = Clock.monotonic()
-  member = floor.join(name, station, heard_at)
+  member = floor.join(name, station, commits.find_plan(name), heard_at)
   connection.idle_timeout = forever  // From here on, the barrier's timeouts apply.
   connection.send(protocol.welcome(timeouts))
 
