@@ -84,6 +84,10 @@ pub fn find(name: Name) -> Commit? { database.state().commits.get(name) }
 // Returns the changeover's open plan, if it has one that's safely on disk.
 pub fn find_plan(name: Name) -> Plan? { database.state().plans.get(name) }
 
+pub fn plan_count() -> Size { database.state().plans.size() }
+
+pub fn all_plans() -> List<(Name, Plan)> { database.state().plans.all().to_list() }
+
 // Saves the commit of a decided round, unless an operator's order has overtaken it, and returns
 // once it's on disk. If this fails, the commit may still have been saved, unless the failure says
 // that it had no effect.

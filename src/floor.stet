@@ -72,13 +72,16 @@ pub fn find(name: Name) -> Barrier? {
   shared_state.read(Floor, state => copy state.barriers.get(name))
 }
 
+pub fn has_barrier(name: Name) -> Bool {
+  shared_state.read(Floor, state => state.barriers.has(name))
+}
+
 pub fn barrier_count() -> Size { shared_state.read(Floor, state => state.barriers.size()) }
 
-// Returns them in order of name.
 pub fn all_barriers() -> List<(Name, Barrier)> {
   shared_state.read(
     Floor,
-    state => state.barriers.keys().sorted().map(name => (copy name, copy state.barriers.at(name))),
+    state => state.barriers.keys().map(name => (copy name, copy state.barriers.at(name))),
   )
 }
 
@@ -86,6 +89,14 @@ pub fn apply_timeouts(name: Name, now: MonotonicTime) {
   _ = shared_state.change(
     Floor,
     (state, tx) => state.update(edit tx, name, barrier => barrier.apply_timeouts(now)),
+  )
+}
+
+pub fn replan(name: Name, plan: Plan) {
+  now = Clock.monotonic()
+  _ = shared_state.change(
+    Floor,
+    (state, tx) => state.update(edit tx, name, barrier => barrier.replan(plan, now)),
   )
 }
 

@@ -34,8 +34,9 @@ claim never uses protocol.announcement except [session.serve_station]
 claim never uses floor.reopen except [recorder.record]
 claim never uses floor.finish except [recorder.record]
 
-// Only a listing looks at every barrier, and it waits for its turn.
+// Only a listing looks at every barrier or plan, and it waits for its turn.
 claim never uses floor.all_barriers except [talk.send_listing]
+claim never uses commits.all_plans except [talk.send_listing]
 
 type Timeout = Duration where it >= 1ms, "must be at least 1ms"
 

@@ -65,8 +65,8 @@ fn all_but_one_confirm(name: Str, round: Str) {
 
 // Has the temperature station give the last confirmation, and returns the announcement that all
 // three get.
-fn last_confirm(name: Str, round: Str) -> Text {
-  reply = write_bytes("{name} temperature", "CONFIRM {round}\n", 1s)
+fn last_confirm(name: Str, round: Str, ending: Str = "") -> Text {
+  reply = write_bytes("{name} temperature", "CONFIRM {round}{ending}\n", 1s)
   announcement = reply.bytes().utf8_lossy().trim_prefix("OK\n")
   expect announcement.starts_with("COMMITTED {round} ") and reply.is_closed()
   expect receive("{name} tool") == announcement
@@ -752,6 +752,145 @@ test "a changeover waits for the disk, and once committed it leaves the listing"
   })
 }
 
+// ## Plans
+
+const job = "p7/1042"
+const job_plan = "PLAN p7/1042 p7 M-88 PP-H350 225-235"
+const job_setup = "machine=p7 mold=M-88 resin=PP-H350 heat=225-235"
+const job_wants: List<Text> = ["M-88", "PP-H350", "225-235"]
+const job_readings: List<Text> = ["M-88", "PP-H350", "230"]
+const all_missing = "waiting_for=tool,material,temperature"
+
+fn operator(line: Str) -> Text { send("operator", line) }
+
+fn restart(ending: Ending) {
+  end_server(ending)
+  close("operator")
+  start([])
+}
+
+// Joins all three stations of a planned changeover, and returns their round.
+fn join_planned(name: Str, wants: [Text]) -> Text {
+  replies = stations.map(station => join(name, station))
+  round = round_in(replies[0])
+  expect replies == wants.map(want => "{welcome}WANT {want}\nROUND {round}\n")
+  round
+}
+
+fn all_ready_with(name: Str, round: Str, readings: [Text]) {
+  expect send("{name} tool", "READY {round} {readings[0]}") == "OK\n"
+  expect send("{name} material", "READY {round} {readings[1]}") == "OK\n"
+  expect send("{name} temperature", "READY {round} {readings[2]}") == "OK\nVERIFY {round}\n"
+  for station in stations[..2] { expect receive("{name} {station}") == "VERIFY {round}\n" }
+}
+
+fn two_confirm_with(name: Str, round: Str, readings: [Text]) {
+  for i, station in stations[..2] {
+    expect send("{name} {station}", "CONFIRM {round} {readings[i]}") == "OK\n"
+  }
+}
+
+// The first stations, one for each of `wants`, each get their WANT and then the notice.
+fn expect_round(name: Str, wants: [Text], notice: Str) {
+  for i, want in wants {
+    expect receive("{name} {stations[i]}") == "WANT {want}\nROUND {notice}\n"
+  }
+}
+
+test "a plan outlasts the server, is listed as idle, and keeps its machine busy" {
+  with_server(() => {
+    expect operator(job_plan) == "OK\n"
+    restart(each(Ending.all))
+    expect operator(each("STATUS", "STATUS {job}"))
+      == "OK 1\n{job} idle {all_missing} {job_setup} readings=?,?,?\n"
+    expect operator("PLAN p7/1043 p7 M-90 ABS 240-250") == "ERR busy {job}\n"
+    expect operator("PLAN p8/1 p8 M-1 ABS 250-240") == "BYE bad_line\n"
+  })
+}
+
+test "a planned changeover goes through mismatches and a new plan to its commit" {
+  with_server(() => {
+    expect operator(job_plan) == "OK\n"
+    first = join_planned(job, job_wants)
+    expect send("{job} tool", "READY {first} M-88") == "OK\n"
+    expect send("{job} material", "READY {first}") == "ERR mismatch\n"
+    expect send("{job} material", "READY {first} ABS") == "ERR mismatch\n"
+    expect send("{job} temperature", "READY {first} 224") == "ERR mismatch\n"
+    expect operator("STATUS").contains(" waiting_for=material,temperature ")
+    expect operator("STATUS").ends_with(" {job_setup} readings=M-88,ABS,224\n")
+
+    all_ready_with(job, first, ["M-88", "PP-H350", "225"])
+    two_confirm_with(job, first, job_readings)
+    second = after(first)
+    expect send("{job} temperature", "CONFIRM {first} 236")
+      == "ERR mismatch\nWANT 225-235\nROUND {second} mismatch temperature\n"
+    expect_round(job, job_wants[..2], "{second} mismatch temperature")
+    expect send("{job} temperature", "CONFIRM {first} 230") == "ERR stale\n"
+    expect operator("STATUS").ends_with(" readings=M-88,PP-H350,236\n")
+
+    expect operator(job_plan) == "OK\n"
+    for station in stations { expect receive("{job} {station}") == "" }
+    expect operator("PLAN {job} p7 M-88 PP-H350 230-240") == "OK\n"
+    third = after(second)
+    expect_round(job, ["M-88", "PP-H350", "230-240"], "{third} replanned operator")
+    expect operator("STATUS").contains(" last_restart=replanned:operator machine=p7 ")
+
+    all_ready_with(job, third, ["M-88", "PP-H350", "236"])
+    two_confirm_with(job, third, job_readings)
+    time = last_confirm(job, third, " 240").trim_prefix("COMMITTED {third} ").trim()
+    for _ in 0..2 {
+      expect operator("STATUS {job}")
+        == "OK 1\n{job} committed round={third} at={time} machine=p7 "
+          + "mold=M-88 resin=PP-H350 heat=230-240 readings=M-88,PP-H350,240\n"
+      expect operator(job_plan) == "ERR committed\n"
+      restart(:power_loss)
+    }
+
+    expect operator("PLAN p7/1043 p7 M-90 ABS 240-250") == "OK\n"
+  })
+}
+
+test "a first plan restarts a round that had none" {
+  with_server(() => {
+    round = join_all("p9/1")
+    expect send("p9/1 tool", "READY {round} M-88") == "ERR unplanned\n"
+    all_but_one_confirm("p9/1", round)
+    expect operator("PLAN p9/1 p9 M-5 PA6 260-280") == "OK\n"
+    expect_round("p9/1", ["M-5", "PA6", "260-280"], "{after(round)} replanned operator")
+    expect send("p9/1 temperature", "CONFIRM {round}") == "ERR stale\n"
+    expect operator("STATUS").ends_with(" readings=M-88,?,?\n")
+  })
+}
+
+test "the listing has each changeover once, in order of name, with or without a plan" {
+  with_server(() => {
+    for name in ["m", "m-2", "m2"] { expect operator("PLAN {name} {name} M R 0-999") == "OK\n" }
+    for name in ["m2", "m-1"] { _ = join(name, "tool") }
+    expect operator("STATUS").lines().map(line => line.words().list()[..2].join(" "))
+      == ["OK 4", "m idle", "m-1 gathering", "m-2 idle", "m2 gathering"]
+  })
+}
+
+test "a plan's words may be as long as their limits, and any other form closes the connection" {
+  with_server(() => {
+    label = "x".repeat(32)
+    expect operator("PLAN {"n".repeat(128)} {label} {label} {label} 999-999") == "OK\n"
+    words = each(
+      "m1 p7 M R",
+      "m1 p7 M R 1-2 more",
+      "m1 p7 M R 1-1000",
+      "m=1 p7 M R 1-2",
+      "m1 {label}x M R 1-2",
+      "m1 p7 {label}x R 1-2",
+      "m1 p7 M {label}x 1-2",
+      "m1 p7 M,N R 1-2",
+    )
+    expect operator("PLAN {words}") == "BYE bad_line\n"
+    _ = join("m1", "tool")
+    expect send("m1 tool", job_plan) == "BYE bad_line\n"
+  })
+}
+
 // ## A model
 // It's written from SPEC.md and README.md. After each of any run of steps, it checks every byte
 // that each station was sent, which connections were closed, and what the operator sees.
@@ -986,13 +1125,16 @@ fn Factory.pass_minute(edit self) {
   for edit model in @models { model.follow_clock() }
 }
 
-fn Factory.restart_server(edit self, ending: Ending) {
+fn end_server(ending: Ending) {
   match ending {
     :kill => kill()
     :power_loss => power_loss()
     :shutdown => send_sigterm()
   }
+}
 
+fn Factory.restart_server(edit self, ending: Ending) {
+  end_server(ending)
   for edit model in @models {
     for place in 0..3 { model.dismiss(place, "BYE shutdown\n") }
     if ending is :shutdown { model.check_links() }

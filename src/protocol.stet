@@ -1,20 +1,31 @@
 // The lines that clients and the server exchange. README.md describes the protocol.
 import ./barrier { Barrier, Message, Restart, Station, Timeouts }
 import ./changeover { Label, Name, Round }
-import ./commits { Commit }
+import ./commits { Answer, Commit, Order }
+import ./plan { Heat, Setup }
 
 pub const max_line_size = 256
 pub const bad_line = "BYE bad_line\n"
 pub const silent = "BYE silent\n"
 
 // What a connection may ask before it has joined a changeover.
-pub type Request = join(Name, Station) | status | status_of(Name)
+pub type Request = join(Name, Station) | status | status_of(Name) | order(Name, Order)
 
 pub fn parse_request(line: [u8]) -> Request? {
   match (try line.utf8()).words().list() {
     ["JOIN", name, station] => :join(try Name.of(name), try Station.from_name(station))
     ["STATUS"] => :status
     ["STATUS", name] => :status_of(try Name.of(name))
+    ["PLAN", name, machine, mold, resin, heat] => {
+      setup = Setup {
+        machine: try Label.of(machine),
+        mold: try Label.of(mold),
+        resin: try Label.of(resin),
+        heat: try Heat.from_range(heat),
+      }
+
+      :order(try Name.of(name), :plan(setup))
+    }
     else => none
   }
 }
@@ -37,16 +48,35 @@ pub fn welcome(timeouts: Timeouts) -> Text {
   "OK silence_ms={timeouts.silence.ms()} verify_ms={timeouts.verify.ms()}\n"
 }
 
+pub fn reply_to_order(answer: Answer) -> Text {
+  match answer {
+    :ok => "OK\n"
+    :committed => "ERR committed\n"
+    :busy(other) => "ERR busy {other}\n"
+    :full => "ERR full\n"
+    :not_saved => "ERR not_saved\n"
+  }
+}
+
 // Returns the notice that asks the station for its next answer, or "" if none is wanted now.
 pub fn prompt(barrier: Barrier, station: Station) -> Text {
   round = barrier.round.id()
   match barrier.phase {
     :gathering => {
-      restart = barrier.last_restart else return "ROUND {round}\n"
-      "ROUND {round} {restart.cause.name} {culprits(restart)}\n"
+      want = if barrier.plan is some(plan) { "WANT {wanted(plan.setup, station)}\n" } else { "" }
+      restart = barrier.last_restart else return "{want}ROUND {round}\n"
+      "{want}ROUND {round} {restart.cause.name} {culprits(restart)}\n"
     }
     :verifying if barrier.is_asked(station) => "VERIFY {round}\n"
     :verifying | :catching_up | :decided => ""
+  }
+}
+
+fn wanted(setup: Setup, station: Station) -> Text {
+  match station {
+    :tool => setup.mold
+    :material => setup.resin
+    :temperature => setup.heat.range()
   }
 }
 

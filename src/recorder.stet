@@ -62,7 +62,7 @@ fn record(take decision: Decision) {
 }
 
 // Returns false if the server is stopping. Its next run then goes by what it finds on disk.
-fn wait_until_settled() -> Bool {
+pub fn wait_until_settled() -> Bool {
   loop {
     commits.settle() catch _ {
       if tasks.sleep(pause_after_failure) is not :woke { return false }

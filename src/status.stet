@@ -1,29 +1,38 @@
 // What an operator sees: a line for each changeover, saying who's holding it up.
 import ./barrier { Barrier, Station }
-import ./changeover { Name }
+import ./changeover { Label, Name }
 import ./commits
 import ./floor
+import ./plan { Plan, Setup }
 import ./protocol { station_list }
 
-// Enough memory to list one changeover, including the copy of its barrier.
-pub const memory_per_line = 2048
+// Enough memory to list one barrier or one plan, including the copy of it.
+const memory_per_item = 2048
 
-// Lists every changeover that's under way, in order of name.
+pub fn memory_for_all() -> Int {
+  (floor.barrier_count() + commits.plan_count()) * memory_per_item
+}
+
+// Lists every changeover that's under way or has an open plan, in order of name.
 pub fn of_all() -> Text {
-  barriers = floor.all_barriers()
   now = Clock.monotonic()
-  var reply = "OK {barriers.size}\n"
-  for (name, barrier) in barriers { reply.add("{name} {describe(barrier, now)}\n") }
-  reply
+  var lines = floor.all_barriers().map(((name, barrier)) => "{name} {describe(barrier, now)}\n")
+  for (name, plan) in commits.all_plans() {
+    if not floor.has_barrier(name) { lines.push("{name} {describe_idle(plan)}\n") }
+  }
+
+  lines.sort()  // A space sorts before all of a name's characters.
+  "OK {lines.size}\n{lines.join("")}"
 }
 
 pub fn of_one(name: Name) -> Text {
   description = if commits.find(name) is some(commit) {
-    "committed round={commit.round.id()} at={commit.at}"
+    tail = commit.check.map(check => describe_setup(check.setup, check.readings)) else ""
+    "committed round={commit.round.id()} at={commit.at}{tail}"
   } else if floor.find(name) is some(barrier) {
     describe(barrier, Clock.monotonic())
   } else {
-    "idle waiting_for={station_list(Station.all)}"
+    describe_idle(commits.find_plan(name))
   }
 
   "OK 1\n{name} {description}\n"
@@ -48,5 +57,21 @@ fn describe(barrier: Barrier, now: MonotonicTime) -> Text {
     line.add(" last_restart={restart.cause.name}:{protocol.culprits(restart)}")
   }
 
+  if barrier.plan is some(plan) {
+    readings = Station.all.map(station => barrier.seat(station)?.reading)
+    line.add(describe_setup(plan.setup, readings))
+  }
+
   line
+}
+
+fn describe_idle(plan: Plan?) -> Text {
+  tail = plan.map(open => describe_setup(open.setup)) else ""
+  "idle waiting_for={station_list(Station.all)}{tail}"
+}
+
+// The end of a planned changeover's line.
+fn describe_setup(setup: Setup, readings: [Label?] = [none, none, none]) -> Text {
+  " machine={setup.machine} mold={setup.mold} resin={setup.resin} heat={setup.heat.range()}"
+    + " readings={readings.map(reading => "{reading else "?"}").join(",")}"
 }

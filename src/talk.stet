@@ -3,13 +3,13 @@ import net
 import semaphore { Semaphore }
 import tasks
 import server/listener
-import ./floor
+import ./planner
 import ./protocol
 import ./session
 import ./status
 
 pub const options: listener.Options = listener.Options {
-  max_connections: 10_000,  // This also bounds the length of a listing.
+  max_connections: 10_000,  // With the limit on plans, this bounds the length of a listing.
   files_per_connection: 0,
   request_read_timeout: 30s,
   shutdown_timeout: 4s,
@@ -29,6 +29,10 @@ pub fn handle_connection(edit connection: listener.Connection) {
       :join(name, station) => return session.serve_station(edit connection, name, station)
       :status => send_listing(edit connection)
       :status_of(name) => connection.send(status.of_one(name))
+      :order(name, order) => {
+        connection.flush()  // Earlier replies needn't wait for the disk.
+        connection.send(protocol.reply_to_order(planner.carry_out(name, order)))
+      }
     }
   }
 }
@@ -40,7 +44,7 @@ fn send_listing(edit connection: listener.Connection) {
   listing = semaphore.with_permit(ListingTurn, () => {
     if listener.is_draining() { fail listener.EndReason.draining }
     _ = tasks.sleep(1ms)
-    connection.reserve_memory(floor.barrier_count() * status.memory_per_line)
+    connection.reserve_memory(status.memory_for_all())
     status.of_all()
   }) catch tasks.CancelReason(_) {
     fail listener.EndReason.draining

@@ -1,0 +1,49 @@
+// Carries out an operator's order: saves it, and then brings the changeover's barrier into line.
+//
+// The barrier isn't held up meanwhile. If its round is decided while the order is being saved, the
+// store refuses that commit, and if the order isn't saved, the round never notices it.
+import error
+import server/config
+import server/listener
+import ./changeover { Name }
+import ./commits { Answer, Order }
+import ./floor
+import ./recorder
+
+pub fn carry_out(name: Name, order: Order) -> Answer {
+  wait_for_outcome(name)
+  answer = save(name, order)
+
+  // Once the operator has its answer, the stations and the status have the new plan too.
+  wait_for_outcome(name)
+  if commits.find_plan(name) is some(plan) { floor.replan(name, plan) }
+  answer
+}
+
+fn save(name: Name, order: Order) -> Answer {
+  // The answer is the store's own, or else what's on disk once the save can't still take effect.
+  claim if succeeds {
+    (last commits.save_order(name, order, _) returned result)
+      or (last commits.answer_from_disk(name, order, _) returned result)
+  }
+
+  claim before commits.answer_from_disk(_, _, _) {
+    commits.settle returned _
+      or any commits.save_order(_, _, _) failed error.Error(e) { e.had_no_effect() }
+  }
+
+  has_memory = config.has_memory_for_growth()
+  commits.save_order(name, order, has_memory) catch e {
+    Log.line("can't save an order for {name}: {e}")
+    if not e.had_no_effect() and not recorder.wait_until_settled() {
+      fail listener.EndReason.draining
+    }
+
+    commits.answer_from_disk(name, order, has_memory)
+  }
+}
+
+fn wait_for_outcome(name: Name) {
+  is_over = floor.changes_to(name).wait_until(() => floor.find(name)?.phase != :decided)
+  if not is_over { fail listener.EndReason.draining }
+}
