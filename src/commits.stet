@@ -1,5 +1,5 @@
-// All that the server saves: the open plans, and the changeovers that have committed. It's the only
-// source of the outcome that a client is told.
+// All that the server saves: the open plans, and the changeovers that have committed or been
+// cancelled. It's the only source of the outcome that a client is told.
 //
 // Changes take effect one after another, so this is also where races are settled. A decided round
 // commits only if its plan is still the one in force.
@@ -16,10 +16,12 @@ const max_open_plans = 10_000
 // The box keeps a commit that had no plan small.
 pub data Commit { round: Round, at: Moment, check: Box<Check>? = none }
 pub data Check { setup: Setup, readings: Readings }
+pub data Cancellation { setup: Setup, at: Moment }
+pub type Outcome = committed(Commit) | cancelled(Cancellation)
 
 // What an operator may ask for, and what it's told.
-pub type Order = plan(Setup)
-pub type Answer = ok | committed | busy(Name) | full | not_saved
+pub type Order = plan(Setup) | cancel
+pub type Answer = ok | committed | cancelled | busy(Name) | full | unplanned | not_saved
 
 data PlanIndexes { machine: store.Index<Label> }
 
@@ -29,6 +31,7 @@ PlanIndexes is store.Indexes<Name, Plan> {
 
 pub type State {
   commits: store.Table<Name, Commit> = store.Table(),
+  cancellations: store.Table<Name, Cancellation> = store.Table(),
   plans: store.Table<Name, Plan, store.InMemory, PlanIndexes> = store.Table(),  // The open ones.
   settle_count: Int = 0,  // This only gives `settle` something to write.
 }
@@ -43,6 +46,22 @@ pub State is saved_state.Stored {
     kept_commits_are_final =
       tx.keeps_rule("a commit is never changed or removed", commits_are_final)
     proved require kept_commits_are_final
+
+    cancellations_are_final = after.cancellations.all_old_rows(before.cancellations, _ => false)
+    kept_cancellations_are_final =
+      tx.keeps_rule("a cancellation is never changed or removed", cancellations_are_final)
+    proved require kept_cancellations_are_final
+
+    has_one_outcome = after.commits.all_changes(
+      before.commits,
+      (name, _, _) => not after.cancellations.has(name),
+    )
+      and after.cancellations.all_changes(
+        before.cancellations,
+        (name, _, _) => not after.commits.has(name),
+      )
+    kept_one_outcome = tx.keeps_rule("nothing is both committed and cancelled", has_one_outcome)
+    proved require kept_one_outcome
 
     commits_fit = after.commits.all_changes(
       before.commits,
@@ -76,10 +95,14 @@ fn Commit.fits(self, in_force: Plan?) -> Bool {
     and Station.all.all(station => plan.setup.fits(station, check.readings[Int(station)]))
 }
 
-fn State.has_outcome(self, name: Name) -> Bool { @commits.has(name) }
+fn State.has_outcome(self, name: Name) -> Bool { @commits.has(name) or @cancellations.has(name) }
 
-// Returns the changeover's commit, if it has one that's safely on disk.
-pub fn find(name: Name) -> Commit? { database.state().commits.get(name) }
+// Returns the changeover's outcome, if it has one that's safely on disk.
+pub fn find(name: Name) -> Outcome? {
+  state = database.state()
+  if state.commits.get(name) is some(commit) { return :committed(commit) }
+  :cancelled(try state.cancellations.get(name))
+}
 
 // Returns the changeover's open plan, if it has one that's safely on disk.
 pub fn find_plan(name: Name) -> Plan? { database.state().plans.get(name) }
@@ -94,9 +117,11 @@ pub fn all_plans() -> List<(Name, Plan)> { database.state().plans.all().to_list(
 pub fn save(decision: Decision) {
   database.change(rules.no_caller(), (state, tx) => {
     // All that's added is the decided round, under its own changeover's name.
+    claim identical(state.cancellations, old state.cancellations)
     claim state.commits.differs_only_at(old state.commits, decision.name)
     claim if (old state.commits).row(decision.name) is none {
       is_in_force = (old state.plans).row(decision.name) == decision.plan
+        and (old state.cancellations).row(decision.name) is none
       match state.commits.row(decision.name) {
         some(commit) => is_in_force
           and commit.round == decision.round
@@ -120,9 +145,12 @@ pub fn save(decision: Decision) {
 // Returns the answer to an order that changes nothing, or none if it has to be carried out.
 fn State.answer_to(self, name: Name, order: Order, has_memory: Bool) -> Answer? {
   if @commits.has(name) { return :committed }
+  if @cancellations.has(name) {
+    return if order is :cancel { :ok } else { :cancelled }
+  }
 
-  :plan(setup) = order
   current = @plans.get(name)
+  :plan(setup) = order else return if current is none { :unplanned } else { none }
   if current?.setup == setup { return :ok }
   if @plans.find(it => it.machine, setup.machine) is some((other, _)) and other != name {
     return :busy(other)
@@ -141,11 +169,22 @@ fn State.carry_out(
 ) -> Answer {
   if @answer_to(name, order, has_memory) is some(answer) { return answer }
 
-  :plan(setup) = order
-  @plans.put(name, Plan { setup, revision: (@plans.get(name)?.revision else 0) + 1 })
-  tx.log_after_commit(
-    "planned {name} {setup.machine} {setup.mold} {setup.resin} {setup.heat.range()}"
-  )
+  match order {
+    :plan(setup) => {
+      @plans.put(name, Plan { setup, revision: (@plans.get(name)?.revision else 0) + 1 })
+      tx.log_after_commit(
+        "planned {name} {setup.machine} {setup.mold} {setup.resin} {setup.heat.range()}"
+      )
+    }
+    :cancel => {
+      tx.allow_when_full()  // It only trades a plan for a cancellation.
+      plan = @plans.get(name) else panic("only an open plan is cancelled")
+      @cancellations.insert(name, Cancellation { setup: plan.setup, at: tx.now })
+      @plans.remove(name)
+      tx.log_after_commit("cancelled {name}")
+    }
+  }
+
   :ok
 }
 
@@ -169,6 +208,7 @@ pub fn answer_from_disk(name: Name, order: Order, has_memory: Bool) -> Answer {
 pub fn settle() {
   database.change(rules.no_caller(), (state, tx) => {
     claim identical(state.commits, old state.commits) and identical(state.plans, old state.plans)
+    claim identical(state.cancellations, old state.cancellations)
 
     tx.allow_when_full()
     state.settle_count += 1

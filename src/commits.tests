@@ -3,11 +3,13 @@ import ./plan { Heat }
 const first = Commit { round: Round { series: 7, number: 1 }, at: Moment.epoch() }
 const second = Commit { ..first, round: Round { series: 7, number: 2 } }
 const setup = Setup { machine: "p7", mold: "M-88", resin: "PP", heat: Heat { low: 225, high: 235 } }
+const cancellation = Cancellation { setup, at: Moment.epoch() }
 
-// Here "press-1" has committed, and "planned" has an open plan.
+// Here "press-1" has committed, "dropped" was cancelled, and "planned" has an open plan.
 fn sample() -> State {
   var state = State {}
   state.commits.insert("press-1", first)
+  state.cancellations.insert("dropped", cancellation)
   state.plans.insert("planned", Plan { setup })
   state
 }
@@ -25,6 +27,17 @@ test "the store takes a new commit, and refuses to replace or remove one" {
   expect is_allowed(state => state.commits.put("press-2", second))
   expect not is_allowed(state => state.commits.put("press-1", second))
   expect not is_allowed(state => state.commits.remove("press-1"))
+}
+
+test "the store refuses to undo a cancellation, or to give a changeover both outcomes" {
+  expect is_allowed(state => {
+    state.cancellations.put("planned", cancellation)
+    state.plans.remove("planned")
+  })
+
+  expect not is_allowed(state => state.cancellations.remove("dropped"))
+  expect not is_allowed(state => state.cancellations.put("press-1", cancellation))
+  expect not is_allowed(state => state.commits.put("dropped", second))
 }
 
 fn allows_commit(name: Name, check: Check?) -> Bool {
@@ -46,11 +59,11 @@ test "the store refuses a commit whose readings don't fit the plan in force" {
   expect not allows_commit("planned", wrong)
 }
 
-test "the store refuses to lose a plan, or to open one that's committed or on a busy machine" {
+test "the store refuses to lose a plan, or to open one that's over or on a busy machine" {
   elsewhere = Plan { setup: Setup { ..setup, machine: "p8" } }
   expect is_allowed(state => state.plans.put("other", elsewhere))
   expect not is_allowed(state => state.plans.remove("planned"))
-  expect not is_allowed(state => state.plans.put("press-1", elsewhere))
+  expect not is_allowed(state => state.plans.put(each("press-1", "dropped"), elsewhere))
   expect not is_allowed(state => state.plans.put("other", Plan { setup }))
 }
 
@@ -63,6 +76,7 @@ test "a plan gets the first refusal that applies, and a repeat changes nothing" 
   var state = sample()
   has_memory = each(true, false)
   expect state.plan_on("press-1", "p7", has_memory) == :committed
+  expect state.plan_on("dropped", "p7", has_memory) == :cancelled
   expect state.plan_on("other", "p7", has_memory) == :busy("planned")
   expect state.plan_on("planned", "p7", has_memory) == :ok
   expect state.plan_on(each("planned", "other"), "p8", false) == :full

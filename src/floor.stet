@@ -100,6 +100,17 @@ pub fn replan(name: Name, plan: Plan) {
   )
 }
 
+// Forgets a barrier whose cancellation is on disk, which is where its stations will then find it.
+// One that's decided is left for `finish`.
+pub fn cancel(name: Name) {
+  shared_state.change(Floor, (state, tx) => {
+    claim state.leaves_others_alone(old state, name)
+
+    if state.barriers.get(name)?.phase != :decided { state.barriers.remove(name) }
+    tx.wake_all(changes_to(name))
+  })
+}
+
 // ## Stations
 
 // A connection's place in a changeover. However the connection ends, even in a panic, this is
@@ -259,7 +270,7 @@ fn find_lost_decision() -> Name? {
   none
 }
 
-// Forgets a barrier whose commit is on disk, which is where its stations will then find it.
+// Forgets a barrier whose outcome is on disk, which is where its stations will then find it.
 pub fn finish(take decision: Decision) {
   name = decision.name
   shared_state.change(Floor, (state, tx) => {

@@ -10,6 +10,7 @@ import server/saved_state
 import ./barrier { Timeouts }
 import ./commits { database }
 import ./floor { Floor }
+import ./planner
 import ./protocol
 import ./recorder
 import ./session
@@ -33,6 +34,7 @@ claim never uses floor.join except [session.serve_station]
 claim never uses protocol.announcement except [session.serve_station]
 claim never uses floor.reopen except [recorder.record]
 claim never uses floor.finish except [recorder.record]
+claim never uses floor.cancel except [planner.carry_out]
 
 // Only a listing looks at every barrier or plan, and it waits for its turn.
 claim never uses floor.all_barriers except [talk.send_listing]
@@ -43,7 +45,7 @@ type Timeout = Duration where it >= 1ms, "must be at least 1ms"
 // Coordinates the stations of molding machines through their mold changes.
 data Options is cli.Cli {
   listen: net.Address,             // where stations and operators connect
-  data: cli.File?,                 // the folder that holds the commits (data by default)
+  data: cli.File?,                 // the folder that holds what's saved (data by default)
   silence_timeout: Timeout = 15s,  // how long a station may send nothing
   verify_timeout: Timeout = 30s,   // how long the stations have to confirm, once asked
 }

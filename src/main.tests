@@ -790,6 +790,15 @@ fn two_confirm_with(name: Str, round: Str, readings: [Text]) {
   }
 }
 
+// Plans the job, and takes it to where it lacks only the temperature station's confirmation.
+fn nearly_confirm_job() -> Text {
+  expect operator(job_plan) == "OK\n"
+  round = join_planned(job, job_wants)
+  all_ready_with(job, round, job_readings)
+  two_confirm_with(job, round, job_readings)
+  round
+}
+
 // The first stations, one for each of `wants`, each get their WANT and then the notice.
 fn expect_round(name: Str, wants: [Text], notice: Str) {
   for i, want in wants {
@@ -842,7 +851,7 @@ test "a planned changeover goes through mismatches and a new plan to its commit"
       expect operator("STATUS {job}")
         == "OK 1\n{job} committed round={third} at={time} machine=p7 "
           + "mold=M-88 resin=PP-H350 heat=230-240 readings=M-88,PP-H350,240\n"
-      expect operator(job_plan) == "ERR committed\n"
+      for line in [job_plan, "CANCEL {job}"] { expect operator(line) == "ERR committed\n" }
       restart(:power_loss)
     }
 
@@ -854,6 +863,7 @@ test "a first plan restarts a round that had none" {
   with_server(() => {
     round = join_all("p9/1")
     expect send("p9/1 tool", "READY {round} M-88") == "ERR unplanned\n"
+    expect operator("CANCEL p9/1") == "ERR unplanned\n"
     all_but_one_confirm("p9/1", round)
     expect operator("PLAN p9/1 p9 M-5 PA6 260-280") == "OK\n"
     expect_round("p9/1", ["M-5", "PA6", "260-280"], "{after(round)} replanned operator")
@@ -888,6 +898,40 @@ test "a plan's words may be as long as their limits, and any other form closes t
     expect operator("PLAN {words}") == "BYE bad_line\n"
     _ = join("m1", "tool")
     expect send("m1 tool", job_plan) == "BYE bad_line\n"
+  })
+}
+
+test "a cancellation is told to every station, now and later, and frees the machine" {
+  with_server(() => {
+    _ = nearly_confirm_job()
+    expect operator("CANCEL {job}") == "OK\n"
+    time = operator("STATUS {job}").words().get(4)?.strip_prefix("at=") else panic("no time")
+    for station in stations { expect_goodbye("{job} {station}", "CANCELLED {time}\n") }
+
+    for _ in 0..2 {
+      reply = write_bytes("again", "JOIN {job} tool\n", 200ms)
+      expect reply.bytes().utf8_lossy() == "{welcome}CANCELLED {time}\n" and reply.is_closed()
+      expect operator("CANCEL {job}") == "OK\n"
+      expect operator(job_plan) == "ERR cancelled\n"
+      expect operator("STATUS") == "OK 0\n"
+      expect operator("STATUS {job}")
+        == "OK 1\n{job} cancelled at={time} {job_setup} readings=?,?,?\n"
+      restart(:power_loss)
+    }
+
+    expect operator("PLAN p7/1043 p7 M-90 ABS 240-250") == "OK\n"
+    expect operator(each("CANCEL", "CANCEL a b", "CANCEL a=b")) == "BYE bad_line\n"
+  })
+}
+
+test "once memory is full, a plan can be repeated or cancelled, but not made or changed" {
+  with_server(() => {
+    expect operator(job_plan) == "OK\n"
+    runtime.simulate_memory_shortage(true)
+    for name in [job, "other"] { expect operator("PLAN {name} p8 M R 1-2") == "ERR full\n" }
+    expect operator(job_plan) == "OK\n"
+    expect operator("CANCEL {job}") == "OK\n"
+    expect join(job, "tool").starts_with("{welcome}CANCELLED ")
   })
 }
 

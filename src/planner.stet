@@ -11,12 +11,22 @@ import ./floor
 import ./recorder
 
 pub fn carry_out(name: Name, order: Order) -> Answer {
+  // A barrier is forgotten, or given a plan, only by what's on disk for its own changeover.
+  claim before floor.cancel(cancelled) {
+    cancelled == name and last commits.find(name) returned some(:cancelled(_))
+  }
+
+  claim before floor.replan(planned, plan) {
+    planned == name and last commits.find_plan(name) returned some(plan)
+  }
+
   wait_for_outcome(name)
   answer = save(name, order)
 
-  // Once the operator has its answer, the stations and the status have the new plan too.
+  // Once the operator has its answer, the stations and the status agree with it.
   wait_for_outcome(name)
   if commits.find_plan(name) is some(plan) { floor.replan(name, plan) }
+  if commits.find(name) is some(:cancelled(_)) { floor.cancel(name) }
   answer
 }
 

@@ -1,7 +1,7 @@
 // The lines that clients and the server exchange. README.md describes the protocol.
 import ./barrier { Barrier, Message, Restart, Station, Timeouts }
 import ./changeover { Label, Name, Round }
-import ./commits { Answer, Commit, Order }
+import ./commits { Answer, Order, Outcome }
 import ./plan { Heat, Setup }
 
 pub const max_line_size = 256
@@ -26,6 +26,7 @@ pub fn parse_request(line: [u8]) -> Request? {
 
       :order(try Name.of(name), :plan(setup))
     }
+    ["CANCEL", name] => :order(try Name.of(name), :cancel)
     else => none
   }
 }
@@ -52,8 +53,10 @@ pub fn reply_to_order(answer: Answer) -> Text {
   match answer {
     :ok => "OK\n"
     :committed => "ERR committed\n"
+    :cancelled => "ERR cancelled\n"
     :busy(other) => "ERR busy {other}\n"
     :full => "ERR full\n"
+    :unplanned => "ERR unplanned\n"
     :not_saved => "ERR not_saved\n"
   }
 }
@@ -80,7 +83,12 @@ fn wanted(setup: Setup, station: Station) -> Text {
   }
 }
 
-pub fn announcement(commit: Commit) -> Text { "COMMITTED {commit.round.id()} {commit.at}\n" }
+pub fn announcement(outcome: Outcome) -> Text {
+  match outcome {
+    :committed(commit) => "COMMITTED {commit.round.id()} {commit.at}\n"
+    :cancelled(cancellation) => "CANCELLED {cancellation.at}\n"
+  }
+}
 
 pub fn culprits(restart: Restart) -> Text {
   if restart.stations.is_empty() { "operator" } else { station_list(restart.stations) }

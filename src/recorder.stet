@@ -36,7 +36,7 @@ fn record(take decision: Decision) {
 
   claim before commits.settle() { commits.find never called }
 
-  // A barrier is forgotten only once its commit is on disk.
+  // A barrier is forgotten only once its outcome is on disk.
   claim before floor.finish(_) { last commits.find(name) returned some(_) }
 
   var is_in_doubt = decision.was_lost

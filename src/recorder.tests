@@ -6,7 +6,7 @@ import system { FakeDisk }
 import server/saved_state
 import ./barrier { Message, Station, Timeouts }
 import ./changeover { Name, Round }
-import ./commits { database }
+import ./commits { Commit, database }
 import ./floor { Floor, Member }
 import ./plan { Heat, Readings, Setup }
 
@@ -33,6 +33,10 @@ fn decide(members: [Member]) -> Round {
   for i, member in members { expect member.say(:confirm(round, readings[i]), now) == :ok }
   for member in members { member.catch_up(now) }
   round
+}
+
+fn find_commit(name: Name) -> Commit? {
+  if commits.find(name) is some(:committed(commit)) { commit } else { none }
 }
 
 fn lose_decision() {
@@ -76,7 +80,7 @@ test "wherever the recorder is stopped, a decided round is either committed or v
   }
 
   // Either way there's one outcome, and no save that was cut short changes it later.
-  expect commits.find("m1")?.round == round and floor.find("m1") is none
+  expect find_commit("m1")?.round == round and floor.find("m1") is none
 }
 
 test "a decision isn't left waiting for memory, whether or not it was lost" {
@@ -98,7 +102,7 @@ test "a commit keeps its plan and readings, and closes the plan" {
   members = join_all("m1")
   _ = decide(members)
   run_for_a_while()
-  check = commits.find("m1")?.check else panic("it didn't commit with a plan")
+  check = find_commit("m1")?.check else panic("it didn't commit with a plan")
   expected: Readings = ["M-88", "PP", "230"]
   expect check.setup == setup and check.readings == expected and commits.find_plan("m1") is none
 }
@@ -113,4 +117,16 @@ test "a decided round doesn't commit if a plan has overtaken it, even one that i
   expect commits.find("m1") is none
   expect floor.find("m1")?.last_restart?.cause == :replanned
   expect floor.find("m1")?.plan == commits.find_plan("m1")
+}
+
+test "a decided round doesn't commit if a cancellation has overtaken it, even one from a later plan" {
+  is_planned = each(true, false)
+  if is_planned { save_plan(setup) }
+  members = join_all("m1")
+  _ = decide(members)
+  if not is_planned { save_plan(setup) }
+  expect commits.save_order("m1", :cancel, true) == :ok
+  floor.cancel("m1")
+  run_for_a_while()
+  expect commits.find("m1") is some(:cancelled(_)) and floor.find("m1") is none
 }

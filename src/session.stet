@@ -15,13 +15,13 @@ import ./floor { Member }
 import ./protocol
 
 pub fn serve_station(edit connection: listener.Connection, name: Name, station: Station) {
-  // A station joins only its own changeover, and only if that hasn't committed.
+  // A station joins only its own changeover, and only if that has no outcome.
   claim before floor.join(joined, seated, _, _) {
     joined == name and seated == station and last commits.find(name) returned none
   }
 
-  // The only commit that it's told of is the one that's on disk for its changeover.
-  claim before protocol.announcement(commit) { last commits.find(name) returned some(commit) }
+  // The only outcome that it's told of is the one that's on disk for its changeover.
+  claim before protocol.announcement(outcome) { last commits.find(name) returned some(outcome) }
 
   // It's asked, or counts as caught up, only if the system has just said that nothing is waiting.
   claim before Member.ask(_, _) { last Net.peek returned :quiet }
@@ -29,12 +29,12 @@ pub fn serve_station(edit connection: listener.Connection, name: Name, station: 
 
   timeouts = floor.timeouts()
 
-  // Nothing waits between this and the join, so a committed changeover never gets a new barrier.
-  if commits.find(name) is some(commit) {
-    return connection.send(protocol.welcome(timeouts) + protocol.announcement(commit))
+  // Nothing waits between this and the join, so a finished changeover never gets a new barrier.
+  if commits.find(name) is some(outcome) {
+    return connection.send(protocol.welcome(timeouts) + protocol.announcement(outcome))
   }
 
-  // Commits are kept forever. Once they fill the memory, the old outcomes can still be asked for.
+  // Outcomes are kept forever. Once they fill the memory, the old ones can still be asked for.
   if not config.has_memory_for_growth() { fail listener.EndReason.full }
 
   var heard_at = Clock.monotonic()
@@ -45,7 +45,10 @@ pub fn serve_station(edit connection: listener.Connection, name: Name, station: 
   var last_prompt = ""
   loop {
     connection.mark_idle()
-    if commits.find(name) is some(commit) { return connection.send(protocol.announcement(commit)) }
+    if commits.find(name) is some(outcome) {
+      return connection.send(protocol.announcement(outcome))
+    }
+
     if listener.is_draining() { fail listener.EndReason.draining }
     barrier = member.barrier() else {
       was_silent = Clock.monotonic() - heard_at >= timeouts.silence

@@ -1,7 +1,7 @@
 // What an operator sees: a line for each changeover, saying who's holding it up.
 import ./barrier { Barrier, Station }
 import ./changeover { Label, Name }
-import ./commits
+import ./commits { Outcome }
 import ./floor
 import ./plan { Plan, Setup }
 import ./protocol { station_list }
@@ -26,9 +26,8 @@ pub fn of_all() -> Text {
 }
 
 pub fn of_one(name: Name) -> Text {
-  description = if commits.find(name) is some(commit) {
-    tail = commit.check.map(check => describe_setup(check.setup, check.readings)) else ""
-    "committed round={commit.round.id()} at={commit.at}{tail}"
+  description = if commits.find(name) is some(outcome) {
+    describe_outcome(outcome)
   } else if floor.find(name) is some(barrier) {
     describe(barrier, Clock.monotonic())
   } else {
@@ -36,6 +35,16 @@ pub fn of_one(name: Name) -> Text {
   }
 
   "OK 1\n{name} {description}\n"
+}
+
+fn describe_outcome(outcome: Outcome) -> Text {
+  match outcome {
+    :committed(commit) => {
+      tail = commit.check.map(check => describe_setup(check.setup, check.readings)) else ""
+      "committed round={commit.round.id()} at={commit.at}{tail}"
+    }
+    :cancelled(cancellation) => "cancelled at={cancellation.at}{describe_setup(cancellation.setup)}"
+  }
 }
 
 fn describe(barrier: Barrier, now: MonotonicTime) -> Text {
