@@ -23,6 +23,12 @@ pub fn serve_station(edit connection: listener.Connection, name: Name, station: 
   // The only outcome that it's told of is the one that's on disk for its changeover.
   claim before protocol.announcement(outcome) { last commits.find(name) returned some(outcome) }
 
+  // Its barrier is only given the plan that's on disk for its changeover.
+  claim before floor.join(_, _, plan, _) { last commits.find_plan(name) returned plan }
+  claim before floor.replan(planned, plan) {
+    planned == name and last commits.find_plan(name) returned some(plan)
+  }
+
   // It's asked, or counts as caught up, only if the system has just said that nothing is waiting.
   claim before Member.ask(_, _) { last Net.peek returned :quiet }
   claim before Member.catch_up(_, _) { last Net.peek returned :quiet }
@@ -53,6 +59,14 @@ pub fn serve_station(edit connection: listener.Connection, name: Name, station: 
     barrier = member.barrier() else {
       was_silent = Clock.monotonic() - heard_at >= timeouts.silence
       return connection.send(if was_silent { protocol.silent } else { "BYE replaced\n" })
+    }
+
+    // The task that saves a plan passes it on, but it may be stopped first if memory is short.
+    if barrier.phase is not :decided
+        and commits.find_plan(name) is some(plan)
+        and barrier.plan != plan {
+      floor.replan(name, plan)
+      continue
     }
 
     time_left = barrier.next_deadline() - Clock.monotonic()
