@@ -1174,12 +1174,20 @@ test "stations learn of a saved order by their next line, even if the operator's
 }
 
 // ## A model
-// It's written from SPEC.md and README.md. After each of any run of steps, it checks every byte
-// that each station was sent, which connections were closed, and what the operator sees.
+// It's written from the owner's words and README.md. After each of any run of steps, it checks
+// every byte that each station was sent, which connections were closed, and what the operator sees.
 
 type Machine = m1 | m2
 type Place = Int where 0 <= it < 3  // An index into `stations`.
+type Answer = ready | confirm
 type Ending = kill | power_loss | shutdown
+
+// A plan, and a temperature that fits it. Either machine's changeover may ask for the spare press.
+table Recipe | is_on_spare: Bool | mold: Str | resin: Str | heat: Str | degrees: Str {
+  usual      | false             | "M-1"     | "PP"       | "225-235" | "225"
+  hotter     | false             | "M-1"     | "PP"       | "230-240" | "240"
+  moved      | true              | "M-2"     | "ABS"      | "0-0"     | "0"
+}
 
 type Action =
   | connect(Place)  // If it's connected already, this replaces that connection.
@@ -1189,6 +1197,8 @@ type Action =
   | confirm(Place)
   | ping(Place)
   | replay(Place)  // The station sends the answers of the last round that was thrown out.
+  | misread(Place, Answer, Bool)  // Its reading is wrong, or if true and there's a plan, missing.
+  | cancel
   | everyone_connects
   | everyone_is_ready
   | everyone_confirms
@@ -1197,6 +1207,7 @@ type Action =
 type Step =
   | act(Machine, Action)
   | act_while_verifying(Machine, Action)  // Random actions seldom get this far by themselves.
+  | plan(Machine, Recipe)
   | minute_passes
   | minute_passes_with_pings
   | server_restarts(Ending)
@@ -1210,7 +1221,7 @@ const model_welcome = "OK silence_ms=75000 verify_ms=95000\n"
 // One connection, with what it has had and should have had since it was last checked.
 data Link { got: Text = "", owed: Text = "", is_closed: Bool = false, should_close: Bool = false }
 
-data Holder { connection: Text, heard_at: MonotonicTime }
+data Holder { connection: Text, heard_at: MonotonicTime, reading: Text = "?" }
 
 data Model {
   name: Text,
@@ -1224,6 +1235,8 @@ data Model {
   notice: Text = "",  // The latest ROUND.
   old_rounds: List<Text> = ["0-0"],
   announcement: Text? = none,
+  recipe: Recipe? = none,
+  is_cancelled: Bool = false,
 }
 
 fn Model.link(edit self, connection: Str) -> edit Link { @links.get_or_insert(connection, Link {}) }
@@ -1269,7 +1282,57 @@ fn Model.start_over(edit self, cause: Str, culprits: Str) {
   @forget_round()
   @round = next
   @notice = "ROUND {@round} {cause} {culprits}\n"
-  @tell_all(copy @notice)
+  for place in @holders.keys() { @tell_round(place) }
+}
+
+fn Model.tell_round(edit self, place: Int) {
+  want = @recipe.map(recipe => "WANT {[recipe.mold, recipe.resin, recipe.heat][place]}\n") else ""
+  notice = want + @notice
+  connection = copy @holders[place].connection
+  @link(connection).owed.add(notice)
+}
+
+fn Model.fitting(self, place: Int) -> Text {
+  @recipe.map(recipe => "{[recipe.mold, recipe.resin, recipe.degrees][place]}") else ""
+}
+
+// The station answers the current round, with a reading unless that's "".
+fn Model.answer(edit self, place: Place, answer: Answer, reading: Str, reply: Str) {
+  @say(place, "{answer.name.upper_ascii()} {@round} {reading}".trim(), reply)
+  if reading != "" { @holders[place].reading = reading }
+}
+
+fn Model.press(self, recipe: Recipe) -> Text {
+  if recipe.is_on_spare { "spare" } else { @name }
+}
+
+fn Model.plan(edit self, recipe: Recipe, other: Model) {
+  reply = ask("PLAN {@name} {@press(recipe)} {recipe.mold} {recipe.resin} {recipe.heat}")
+  if @announcement is not none {
+    expect reply == if @is_cancelled { "ERR cancelled\n" } else { "ERR committed\n" }
+  } else if recipe.is_on_spare
+      and other.recipe?.is_on_spare == true
+      and other.announcement is none {
+    expect reply == "ERR busy {other.name}\n"
+  } else {
+    expect reply == "OK\n"
+    if @recipe == recipe { return }
+    @recipe = recipe
+    if not @holders.is_empty() { @start_over("replanned", "operator") }
+  }
+}
+
+fn Model.cancel(edit self) {
+  reply = ask("CANCEL {@name}")
+  if @announcement is not none {
+    expect reply == if @is_cancelled { "OK\n" } else { "ERR committed\n" }
+  } else if @recipe is none {
+    expect reply == "ERR unplanned\n"
+  } else {
+    expect reply == "OK\n"
+    @is_cancelled = true
+    @finish("CANCELLED")
+  }
 }
 
 fn Model.missing(self) -> Text {
@@ -1299,14 +1362,14 @@ fn Model.connect(edit self, place: Place) {
   }
 
   @holders[place] = holder
-  notice = copy @notice
-  @link(connection).owed.add(notice)
+  @tell_round(place)
 }
 
-// The model can't know the time of a commit, so it takes that from the operator's view.
-fn Model.commit(edit self) {
-  time = ask_status(@name).last()?.strip_prefix("at=") else panic("{@name} didn't commit")
-  announcement = "COMMITTED {@round} {time}\n"
+// The model can't know the time of an outcome, so it takes that from the operator's view.
+fn Model.finish(edit self, outcome: Str) {
+  words = ask_status(@name)
+  time = words.first_where(word => word.starts_with("at=")) else panic("{@name} has no outcome")
+  announcement = "{outcome} {time.trim_prefix("at=")}\n"
   for place in 0..3 { @dismiss(place, announcement) }
   @announcement = announcement
 }
@@ -1328,21 +1391,27 @@ fn Model.act(edit self, action: Action) {
     }
     :ready(place) => if @holders.has(place) {
       now = Clock.monotonic()
-      @say(place, "READY {@round}", "OK")
+      @answer(place, :ready, @fitting(place), "OK")
       if @ready.add(place) and @ready.size == 3 {
         @asked_at = now
         @tell_all("VERIFY {@round}\n")
       }
     }
     :confirm(place) => if @holders.has(place) {
-      @say(place, "CONFIRM {@round}", if @ready.size == 3 { "OK" } else { "ERR early" })
+      @answer(place, :confirm, @fitting(place), if @ready.size == 3 { "OK" } else { "ERR early" })
       if @ready.size == 3 { @confirmed.add(place) }
-      if @confirmed.size == 3 { @commit() }
+      if @confirmed.size == 3 { @finish("COMMITTED {@round}") }
     }
     :ping(place) => @say(place, "PING", "OK")
     :replay(place) => for word in ["READY", "CONFIRM"] {
       @say(place, "{word} {@old_rounds[@old_rounds.size - 1]}", "ERR stale")
     }
+    :misread(place, answer, is_missing) => if @holders.has(place) {
+      if @recipe is none { return @answer(place, answer, "241", "ERR unplanned") }
+      @answer(place, answer, if is_missing { "" } else { "241" }, "ERR mismatch")
+      if @ready.has(place) { @start_over("mismatch", stations[place]) }
+    }
+    :cancel => @cancel()
     :everyone_connects => for place in 0..3 {
       if not @holders.has(place) { @connect(place) }
     }
@@ -1380,15 +1449,34 @@ fn Model.check_links(edit self) {
   @links.retain((_, link) => not link.is_closed)
 }
 
-fn ask_status(name: Str) -> List<Text> {
-  words = send("operator", "STATUS {name}").words().map(word => copy word)
+fn ask(line: Str) -> Text {
+  reply = operator(line)
   close("operator")
-  words
+  reply
 }
+
+fn ask_status(name: Str) -> List<Text> { ask("STATUS {name}").words().map(word => copy word) }
 
 fn Model.check_status(self) {
   words = ask_status(@name)
-  if @announcement is some(announcement) {
+  if @recipe is some(recipe) {
+    has_committed = @announcement is not none and not @is_cancelled
+    readings = [0, 1, 2].map(place => if has_committed {
+      @fitting(place)
+    } else {
+      "{@holders.get(place)?.reading else "?"}"
+    })
+
+    expect words.last_items(5).join(" ")
+      == "machine={@press(recipe)} mold={recipe.mold} "
+        + "resin={recipe.resin} heat={recipe.heat} readings={readings.join(",")}"
+  } else {
+    expect not words.any(word => word.starts_with("machine="))
+  }
+
+  if @is_cancelled {
+    expect words[3] == "cancelled" and @announcement == "CANCELLED {words[4].trim_prefix("at=")}\n"
+  } else if @announcement is some(announcement) {
     expect words[3] == "committed" and words[4] == "round={@round}"
     expect announcement.ends_with(" {words[5].trim_prefix("at=")}\n")
   } else if @holders.is_empty() {
@@ -1440,6 +1528,10 @@ fn Factory.take_step_now(edit self, step: Step) {
         @models[Int(machine)].act(next)
       }
     }
+    :plan(machine, recipe) => {
+      other = copy @models[1 - Int(machine)]
+      @models[Int(machine)].plan(recipe, other)
+    }
     :minute_passes => @pass_minute()
     :minute_passes_with_pings => {
       for edit model in @models { model.act(:everyone_pings) }
@@ -1462,7 +1554,7 @@ fn follow_model(steps: [Step]) {
     for machine in Machine.all { factory.take_step(:act(machine, :everyone_connects)) }
     for step in steps { factory.take_step(step) }
 
-    // Whatever went before, each changeover can still commit.
+    // Whatever went before, each changeover that wasn't cancelled can still commit.
     for machine in Machine.all {
       factory.take_step(:act_while_verifying(machine, :everyone_confirms))
       expect factory.models[Int(machine)].announcement is not none
@@ -1473,6 +1565,12 @@ fn follow_model(steps: [Step]) {
 test "two machines follow the model" (steps: List<Step>) {
   set_time_limit(120s)
   follow_model(steps)
+}
+
+test "two planned machines follow the model" (steps: List<Step>) {
+  set_time_limit(120s)
+  plans: List<Step> = [:plan(:m1, :usual), :plan(:m2, :moved)]
+  follow_model(plans + steps)
 }
 
 // Generated runs vary, so this one is sure to meet each cause of a restart.
@@ -1492,5 +1590,26 @@ test "two machines follow the model through every kind of trouble" {
     :server_restarts(each(Ending.all)),
     :act(:m1, :connect(2)),
     :act_while_verifying(:m2, :replay(2)),
+  ])
+}
+
+test "two machines follow the model through every turn of a plan" {
+  follow_model([
+    :act_while_verifying(:m1, :misread(2, :confirm, false)),
+    :act(:m1, :cancel),
+    :plan(:m1, :usual),
+    :act(:m1, :misread(0, :confirm, true)),
+    :act_while_verifying(:m1, :misread(0, :ready, false)),
+    :act_while_verifying(:m1, :connect(1)),
+    :plan(:m1, :usual),
+    :plan(:m1, :hotter),
+    :plan(:m1, :moved),
+    :server_restarts(each(Ending.all)),
+    :plan(:m2, :moved),
+    :act_while_verifying(:m1, :cancel),
+    :plan(:m1, :usual),
+    :plan(:m2, :moved),
+    :act_while_verifying(:m2, :everyone_confirms),
+    :act(:m2, :cancel),
   ])
 }
