@@ -134,12 +134,18 @@ pub fn save(decision: Decision) {
       return
     }
 
-    check =
-      decision.plan.map(plan => Box.of(Check { setup: plan.setup, readings: decision.readings }))
-    state.commits.insert(decision.name, Commit { round: decision.round, at: tx.now, check })
+    state.commits.insert(decision.name, commit_of(decision, tx.now))
     state.plans.remove(decision.name)
     tx.log_after_commit("committed {decision.name} {decision.round.id()}")
   })
+}
+
+fn commit_of(decision: Decision, at: Moment) -> Commit {
+  claim result.fits(decision.plan)
+
+  check =
+    decision.plan.map(plan => Box.of(Check { setup: plan.setup, readings: decision.readings }))
+  Commit { round: decision.round, at, check }
 }
 
 // Returns the answer to an order that changes nothing, or none if it has to be carried out.
