@@ -173,6 +173,15 @@ fn State.carry_out(
   order: Order,
   has_memory: Bool,
 ) -> Answer {
+  // An operator can rely on its answer: after OK the order is in force, and a refusal changes
+  // nothing.
+  claim if result is :ok { @has_in_force(name, order) } else { identical(self, old self) }
+
+  // No order reaches another changeover, and a PLAN cancels nothing.
+  claim @plans.differs_only_at(old @plans, name)
+  claim @cancellations.differs_only_at(old @cancellations, name)
+  claim order is :cancel or identical(@cancellations, old @cancellations)
+
   if @answer_to(name, order, has_memory) is some(answer) { return answer }
 
   match order {
@@ -192,6 +201,13 @@ fn State.carry_out(
   }
 
   :ok
+}
+
+spec fn State.has_in_force(self, name: Name, order: Order) -> Bool {
+  match order {
+    :plan(setup) => @plans.row(name)?.setup == setup
+    :cancel => @cancellations.row(name) is not none
+  }
 }
 
 // Carries out an order, and returns once all that the answer rests on is on disk. If this fails,
