@@ -39,7 +39,8 @@
   restarts when a timeout runs out.
 - A changeover's name is never used again, once it has committed or been cancelled.
 - A PLAN or CANCEL that's still being saved when the round is decided comes first. If it's saved,
-  that round doesn't commit, and if it isn't, the round goes on as if it had never been sent.
+  that round doesn't commit. If the disk fails it, the commit may fail too, and then the round
+  restarts with `not_saved`.
 - A heat or a temperature reading is only digits, and may have leading zeros. So `0230` is 230, and
   `230.0` fits no plan. A reading is shown as it was sent.
 - An answer with no reading leaves the station's last one in the status. A reading that got

@@ -1119,6 +1119,35 @@ test "whatever fails as a cancellation races the commit, everyone learns one out
   })
 }
 
+test "whatever fails as a new plan races the commit, the old mold never commits after its OK" {
+  set_time_limit(120s)
+  with_server(() => {
+    round = nearly_confirm_job()
+    set_disk_fault(:slow(300ms))
+    (answer, confirmer) = simulate(
+      () => tasks.all(
+        () => answer_to("operator", new_plan),
+        () => send_later(100ms, "{job} temperature", "CONFIRM {round} 230"),
+      )
+    )
+    set_disk_fault(:ok)
+    restart(:power_loss)
+    status = operator("STATUS {job}")
+    has_committed = status.contains(" committed round={round} ")
+    if has_committed {
+      expect status.ends_with(" {job_setup} readings=M-88,PP-H350,230\n")
+    }
+
+    if confirmer.contains("COMMITTED") { expect has_committed }
+    match answer {
+      "OK\n" => expect status.contains(" idle {all_missing} {new_setup} ")
+      "ERR committed\n" => expect has_committed
+      "ERR not_saved\n" => expect status.contains(job_setup)
+      else => expect answer == ""
+    }
+  })
+}
+
 test "a shutdown says goodbye to an operator whose order is waiting for the disk" {
   with_server(() => {
     round = nearly_confirm_job()
