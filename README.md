@@ -1,18 +1,19 @@
 # Mold change barrier
 
 A TCP server that lets a molding machine resume production only when its tool, material and
-temperature stations have all verified the changeover in the same round. Thousands of machines can
-be changing over at once, and commits are kept on disk.
+temperature stations have all verified the changeover in the same round. An operator can plan a
+changeover, so that each station is checked against the plan, and can cancel it. Thousands of
+machines can be changing over at once, and plans, commits and cancellations are kept on disk.
 
     stet build
     tmp/main --listen 127.0.0.1:7000
 
-`--data` names the folder for the commits (`data`). `--silence-timeout` is how long a station may
+`--data` names the folder for what's saved (`data`). `--silence-timeout` is how long a station may
 send nothing (`15s`), and `--verify-timeout` is how long the stations have to confirm (`30s`).
 There's no sign-in, so listen only on a network that you trust.
 
 After the first run, set `DATA_THERE=1` in its environment. Otherwise a wrong or missing folder
-starts it with no commits, and a changeover could commit a second time.
+starts it with nothing saved, and a changeover could commit a second time.
 
 ## The protocol
 Each message is a line of words. A station uses one connection for one changeover. Here `>` is what
@@ -38,26 +39,30 @@ name that has committed is told of that commit at once. A name is 1 to 128 lette
 | A station sends | Meaning |
 |-|-|
 | `JOIN name station` | Its first line. The station is `tool`, `material` or `temperature` |
-| `READY round` | It's ready. It may take as long as it needs to get there |
-| `CONFIRM round` | It was asked to verify, has checked once more, and is still ready |
+| `READY round [reading]` | It's ready. It may take as long as it needs to get there |
+| `CONFIRM round [reading]` | It was asked to verify, has checked once more, and is still ready |
 | `WITHDRAW` | It isn't ready after all. It stays joined |
 | `PING` | It's still there. Send one every third of `silence_ms`, even while verifying |
 
 Each line gets one reply, in order, unless the connection ends first. That's `OK`, or `ERR stale`
 for an answer to another round, `ERR early` for a CONFIRM before VERIFY, or `ERR too_late` for a
-WITHDRAW after the round was decided, whose outcome is on its way. Notices can come between replies:
+WITHDRAW after the round was decided, whose outcome is on its way. A reading can be refused too (see
+Plans). Notices can come between replies:
 
 | The server sends | Meaning |
 |-|-|
+| `WANT value` | What the plan asks of this station. With a plan, it comes just before each ROUND |
 | `ROUND round [cause stations]` | Nothing said so far counts. Say READY with this id when you are |
 | `VERIFY round` | All three are ready. Check again, and then CONFIRM or WITHDRAW |
 | `COMMITTED round time` | Resume production. This is final, and the connection closes |
+| `CANCELLED time` | An operator called it off. This is final, and the connection closes |
 | `BYE reason` | The connection closes: `silent`, `replaced`, `bad_line`, `full` or `shutdown` |
 
 A round's cause is `withdrew`, `disconnected`, `silent`, `replaced` (the station joined again on
-another connection), `no_answer` (it didn't confirm in time, or couldn't be caught up on) or
-`not_saved` (the server couldn't save the commit). If a connection ends without COMMITTED, join
-again to learn the outcome.
+another connection), `no_answer` (it didn't confirm in time, or couldn't be caught up on),
+`not_saved` (the server couldn't save the commit), `mismatch` or `replanned`, which has `operator`
+in place of the stations. If a connection ends without COMMITTED or CANCELLED, join again to learn
+the outcome.
 
 **The order of lines.** One station's lines count in the order that it sent them, and different
 stations' in the order that the server reads them, which may not be the order in which they arrived.
@@ -67,9 +72,40 @@ once it has found nothing unread on each of the three connections. A WITHDRAW or
 reached the server before that CONFIRM always stops the commit. A later one either stops it or is
 too late. A JOIN on a new connection counts only once it's read.
 
+## Plans
+An operator gives orders on a connection that hasn't joined, which stays open after `OK` or `ERR`:
+
+    > PLAN p7/1042 p7 M-88 PP-H350 225-235
+    OK
+    > PLAN p7/1043 p7 M-90 ABS 240-250
+    ERR busy p7/1042
+    > CANCEL p7/1042
+    OK
+
+**`PLAN name machine mold resin low-high`** opens a plan, which keeps its machine busy until the
+changeover commits or is cancelled. Machine, mold and resin are each 1 to 32 of a name's characters,
+and the heat is in whole degrees from 0 to 999, with low at most high. Repeating an open plan
+changes nothing. A new or different one replaces any that the name had, and restarts any round. The
+refusals, in order, are `ERR committed` or `ERR cancelled` if the name has that outcome,
+`ERR busy other` if the machine has another open plan, and `ERR full` if it would make over 10,000
+open plans or memory is full.
+
+**`CANCEL name`** ends an open plan for good, and may be repeated. It gets `ERR committed` if the
+name has committed, and `ERR unplanned` if it never had a plan.
+
+Either gets `OK` once it's on disk, or `ERR not_saved` if it can't be saved, which leaves the plan
+as it was. One that finds the round decided waits for the outcome.
+
+**Readings.** With a plan, each READY and CONFIRM has to end with a reading that fits: the mold from
+the tool station, the resin from material, and from temperature a whole number in the range, ends
+included. A reading is 1 to 32 of a name's characters. Unless the answer is stale, a missing or
+unfitting one gets `ERR mismatch` and doesn't count, and from a station that was ready it restarts
+the round. Once the round is decided, it gets `ERR too_late` instead. With no plan, an answer with a
+reading gets `ERR unplanned` and doesn't count.
+
 ## Who's holding things up
-On a connection that hasn't joined, `STATUS` lists the changeovers under way, and `STATUS name`
-shows one. The reply is `OK n` and then n lines. In bash:
+On a connection that hasn't joined, `STATUS` lists the changeovers that are under way or have an
+open plan, and `STATUS name` shows one. The reply is `OK n` and then n lines. In bash:
 
     exec 3<> /dev/tcp/127.0.0.1/7000
     echo STATUS >&3; timeout 1 cat <&3
@@ -79,8 +115,14 @@ shows one. The reply is `OK n` and then n lines. In bash:
 
 A changeover is `gathering`, `verifying`, `catching_up` or `saving`, and `waited` is how long it has
 been so. Each station is `absent`, or else `joined`, `ready` or `confirmed`, with the time since its
-last line. `STATUS name` may also say `committed`, or `idle` if no station is connected. Restarts
-and commits are logged to standard error.
+last line. A changeover is `idle` if no station is connected, and `STATUS name` may also say
+`committed` or `cancelled`. A planned changeover's line ends like this:
+
+    machine=p7 mold=M-88 resin=PP-H350 heat=225-235 readings=M-88,ABS,?
+
+The readings are the latest from the present connections of tool, material and temperature, fitting
+or not, stale answers aside, or else `?`. A commit keeps those last confirmed before the decision.
+Restarts, plans, commits and cancellations are logged to standard error.
 
 ## What's proved
 These hold for one changeover's barrier (src/barrier.stet), whatever events it's given:
@@ -90,8 +132,12 @@ These hold for one changeover's barrier (src/barrier.stet), whatever events it's
   is asked until all three are ready.
 - The only answer that's ever recorded is the speaker's own, for the current round. A round's
   number never goes back, and nor does its phase.
-- Before the decision, a withdrawal, a disconnection, a reconnection, a silence or a missed
-  verification deadline starts a new round, with none of the old answers. No other message does.
+- With a plan, an answer counts only if its reading fits, and with none, only if it has no reading.
+  A round has one plan from start to end, and is decided only on three confirmed readings that fit
+  it. Those are from each station's last CONFIRM that got `OK` before the decision.
+- Before the decision, a withdrawal, a ready station's mismatch, a new plan, a disconnection, a
+  reconnection, a silence or a missed verification deadline starts a new round, with none of the old
+  answers. No other message does, and nor does the plan that it already has.
 - A station's silence is timed from its own last message, and the verification from its start. The
   barrier's next deadline is exactly the first moment at which a timeout applies.
 - A station loses its seat exactly when it has been silent for the timeout, leaves or is replaced.
@@ -103,19 +149,27 @@ These hold for one changeover's barrier (src/barrier.stet), whatever events it's
   haven't been caught up on.
 
 These hold for the store:
-- No change replaces or removes a commit.
+- No change replaces or removes a commit or a cancellation, or gives a changeover both.
 - The only commit that's ever added has the name and round of a `Decision`. That can't be copied,
   and reopening the round uses it up. That its changeover's barrier is decided in that round is
   checked each time one is made.
+- Saving a `Decision` adds its commit exactly when the changeover has no outcome, and the round's
+  plan, or its lack of one, is still in force. A planned commit has that plan and the decision's
+  readings, which fit it.
+- No change gives a machine a second open plan, opens a plan for a changeover that has an outcome,
+  or closes one that has none.
+- When the store says `OK` to an order, that plan or cancellation is in it, and a refusal changes
+  nothing. No order changes another changeover.
 
 These hold for the code around them:
 - An event on one changeover's barrier leaves every other barrier as it was.
-- A station is only ever announced the commit that the latest lookup of its changeover found, and
+- A station is only ever announced the outcome that the latest lookup of its changeover found, and
   joins a barrier only if that found none.
 - A station is reported as asked, or as caught up, only if its socket had nothing waiting at the
   latest look.
-- A decided round is reopened only if its commit wasn't found after the save had ended for certain,
-  and is cleared away only if it was found.
+- A decided round is reopened only if no outcome was found after the save had ended for certain, and
+  its decision clears it away only if one was found. An order clears a barrier away only if its
+  cancellation was found.
 
 The proofs stop there. They take the word of Stet's libraries for what the store and the sockets do,
 and say nothing about a call that panics, or about what other tasks do between two calls.
@@ -124,8 +178,12 @@ and say nothing about a call that panics, or about what other tasks do between t
 The rest is tested, mostly by running the whole server on a simulated network, disk and clock:
 - Parsing and wording lines, noticing closed connections, and waking at the deadlines.
 - That a barrier is told of each event, with the right changeover, station and time. A model of two
-  machines checks every byte that their stations are sent, through timeouts, replaced connections
-  and restarts of the server.
+  machines checks every byte that their stations are sent, through timeouts, replaced connections,
+  plans, cancellations and restarts of the server.
+- Which refusal an order gets, that a good one is taken, that an outcome frees the machine, and that
+  a saved plan reaches its barrier.
+- That an order which got `OK` survives a power failure, that one which got `ERR not_saved` is gone,
+  and what operators and stations are told when an order races the commit or another order.
 - That catching up misses no line, even one that's already in the server's own buffer. So it's
   tested, and not proved, that trouble which arrived before the last CONFIRM stops the commit, and
   that a CONFIRM which arrived before VERIFY was sent is early.
@@ -140,9 +198,11 @@ The rest is tested, mostly by running the whole server on a simulated network, d
 test/run.stet takes 3,300 machines through the built server at once, fills its 10,000 connections,
 and then kills it. test/held_up.stet pauses the built server while a withdrawal, a close or a reset
 races the last CONFIRM. test/crowd.stet checks that a station doesn't wait behind a crowd of
-operators.
+operators. test/plans.stet opens 10,000 of the longest plans, lists them, commits or cancels 3,000
+at once, and then kills the server.
 
 ## The source
 main.stet starts the server. talk.stet takes each connection, and passes it to session.stet for a
-station or status.stet for an operator, using protocol.stet's lines. floor.stet holds every
-barrier in memory, and recorder.stet saves their decisions in commits.stet's store.
+station, or status.stet and planner.stet for an operator, using protocol.stet's lines. plan.stet
+says which readings fit a plan. floor.stet holds every barrier in memory, and recorder.stet saves
+their decisions in commits.stet's store, which also has the plans and cancellations.
