@@ -1123,11 +1123,12 @@ test "whatever fails as a new plan races the commit, the old mold never commits 
   set_time_limit(120s)
   with_server(() => {
     round = nearly_confirm_job()
+    (plan_delay, confirm_delay) = each((0s, 100ms), (100ms, 0s))
     set_disk_fault(:slow(300ms))
     (answer, confirmer) = simulate(
       () => tasks.all(
-        () => answer_to("operator", new_plan),
-        () => send_later(100ms, "{job} temperature", "CONFIRM {round} 230"),
+        () => answer_to("operator", new_plan, plan_delay),
+        () => send_later(confirm_delay, "{job} temperature", "CONFIRM {round} 230"),
       )
     )
     set_disk_fault(:ok)
