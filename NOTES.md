@@ -1,12 +1,10 @@
 # Notes
 
 ## Open questions
-- **Does repeating an open plan get `OK` when memory is full?** The ticket lists `ERR full` before
-  `OK`, and also says that a repeat gets `OK`. We give `OK`: a repeat adds nothing, and an operator
-  whose reply was lost has to be able to learn that the plan is in force.
-- **What does a PLAN or CANCEL get if the disk can't say whether it was saved?** Nothing until it
-  can, as with a commit. `ERR not_saved` promises that the plan is as it was, and a restart could
-  prove that false.
+- **With `--planned-only`, what does a JOIN get if its changeover has committed or been cancelled?**
+  It has no open plan, so the ticket could be read as refusing it. We tell it the outcome, as rule 5
+  requires, since it starts nothing. So a mistyped order that matches an old changeover's name gets
+  that one's COMMITTED, as it does without the option.
 
 ## Rules that must always hold
 1. Production never resumes unless the tool, material and temperature stations each confirmed in the
@@ -29,6 +27,8 @@
 9. No changeover is both committed and cancelled, and a plan or cancellation that got `OK` survives
    a power failure.
 10. A machine never has two open plans.
+11. While `--planned-only` is on, every new commit has a plan.
+12. A JOIN that gets `BYE unplanned` changes nothing, and no other station hears of it.
 
 ## Other rules
 - A round is decided when the server has accepted the third confirmation, and then found nothing
@@ -41,6 +41,10 @@
 - A PLAN or CANCEL that's still being saved when the round is decided comes first. If it's saved,
   that round doesn't commit. If the disk fails it, the commit may fail too, and then the round
   restarts with `not_saved`.
+- Repeating an open plan gets `OK` even when memory is full.
+- A PLAN or CANCEL gets no reply while the disk can't say whether it was saved.
+- With `--planned-only`, a plan counts once it's on disk. A JOIN that comes while its first PLAN is
+  still being saved doesn't wait, and gets `BYE unplanned`.
 - A heat or a temperature reading is only digits, and may have leading zeros. So `0230` is 230, and
   `230.0` fits no plan. A reading is shown as it was sent.
 - An answer with no reading leaves the station's last one in the status. A reading that got
@@ -66,8 +70,8 @@
   between turns. `STATUS name` doesn't wait for a turn.
 - There may be 10,000 connections, or as many as fit in memory and open files. More get `BYE full`.
 - Commits and cancellations are kept forever, at about 250 bytes of memory each, and more with a
-  plan. Once memory is 70% full, a JOIN gets `BYE full`, unless its changeover has an outcome. A
-  CANCEL still works then.
+  plan. Once memory is 70% full, a JOIN gets `BYE full`, unless its changeover has an outcome or
+  it's due `BYE unplanned`. A CANCEL still works then.
 - Limit: VERIFY carries only the round's id. So a CONFIRM that a faulty station sends unasked counts
   if it crosses VERIFY on the wire.
 - Limit: if a station dies just after a line that the server is slow to read, its CONFIRM may count
