@@ -48,15 +48,16 @@ data Options is cli.Cli {
   data: cli.File?,                 // the folder that holds what's saved (data by default)
   silence_timeout: Timeout = 15s,  // how long a station may send nothing
   verify_timeout: Timeout = 30s,   // how long the stations have to confirm, once asked
+  planned_only: Bool,              // refuse a station whose changeover has no plan
 }
 
-fn run_listener(address: net.Address) {
+fn run_listener(address: net.Address, is_planned_only: Bool) {
   has_listened = listener.serve(
     address.host,
     address.port,
     talk.options,
     port => Console.line("listening on {address.line_with_port(port)}"),
-    connection => talk.handle_connection(edit connection),
+    connection => talk.handle_connection(edit connection, is_planned_only),
     talk.send_goodbye,
     background: recorder.run,
   )
@@ -73,6 +74,6 @@ fn main() {
   with saved_state.Store = database.open_in(data, saved_state.Options {}),
       Floor = floor.new(timeouts),
       talk.ListingTurn = Semaphore.new(1) {
-    database.upkeep().run(() => run_listener(options.listen))
+    database.upkeep().run(() => run_listener(options.listen, options.planned_only))
   }
 }

@@ -769,9 +769,9 @@ fn restart(ending: Ending) {
   start([])
 }
 
-// Joins all three stations of a planned changeover, and returns their round.
+// Joins a planned changeover's first stations, one for each of `wants`, and returns their round.
 fn join_planned(name: Str, wants: [Text]) -> Text {
-  replies = stations.map(station => join(name, station))
+  replies = stations[..wants.size].map(station => join(name, station))
   round = round_in(replies[0])
   expect replies == wants.map(want => "{welcome}WANT {want}\nROUND {round}\n")
   round
@@ -1173,7 +1173,7 @@ fn main_that_loses(order_line: Str) -> u8 {
       talk.ListingTurn = Semaphore.new(1) {
     database.upkeep().run(() => {
       _ = tasks.all(
-        () => run_listener(options.listen),
+        () => run_listener(options.listen, options.planned_only),
         () => {
           _ = tasks.sleep(5s)
           _ = commits.save_order(name, order, true) catch _ { panic("it wasn't saved") }
@@ -1200,6 +1200,121 @@ test "stations learn of a saved order by their next line, even if the operator's
       for station in stations[..2] { expect_goodbye("{job} {station}", notice) }
       expect operator("STATUS") == "OK 0\n"
     }
+  })
+}
+
+// ## Insisting on plans
+
+const listen_settings: List<Text> = ["--listen", "127.0.0.1:8090"]
+
+fn with_planned_only_server(scenario: fn()) {
+  scenarios.run(main, settings: ["--listen", "127.0.0.1:8090", "--planned-only"], scenario)
+}
+
+// The JOIN, and anything after it in the same write, gets just the refusal and one line of log.
+fn expect_unplanned(name: Str, station: Str, more: Str = "") {
+  since = checkpoint()
+  reply = write_bytes("refused", "JOIN {name} {station}\n{more}", 200ms)
+  expect reply.bytes().utf8_lossy() == "BYE unplanned\n" and reply.is_closed()
+  expect since.log_lines() == ["refused {name} {station}: unplanned"]
+  close("refused")
+}
+
+test "with --planned-only, a mistyped order is refused, and the planned one goes on to commit" {
+  with_planned_only_server(() => {
+    expect operator("PLAN p7/1044 p7 M-88 PP-H350 225-235") == "OK\n"
+    expect_unplanned("p7/1404", "tool")
+    expect operator("STATUS p7/1404") == "OK 1\np7/1404 idle {all_missing}\n"
+    expect operator("STATUS") == "OK 1\np7/1044 idle {all_missing} {job_setup} readings=?,?,?\n"
+
+    round = join_planned("p7/1044", job_wants[..2])
+    expect send("p7/1044 tool", "READY {round} M-88") == "OK\n"
+    expect send("p7/1044 material", "READY {round} PP-H350") == "OK\n"
+    expect_unplanned("P7/1044", "temperature")
+    for station in stations[..2] { expect receive("p7/1044 {station}") == "" }
+    status = operator("STATUS p7/1044")
+    expect status.contains(" waiting_for=temperature ") and status.contains(" round={round} ")
+
+    expect join("p7/1044", "temperature") == "{welcome}WANT 225-235\nROUND {round}\n"
+    expect send("p7/1044 temperature", "READY {round} 230") == "OK\nVERIFY {round}\n"
+    for station in stations[..2] { expect receive("p7/1044 {station}") == "VERIFY {round}\n" }
+    two_confirm_with("p7/1044", round, job_readings)
+    _ = last_confirm("p7/1044", round, " 230")
+  })
+}
+
+test "a refused name can be joined once it's planned, and after a restart too" {
+  with_planned_only_server(() => {
+    expect_unplanned("p10/7", "material")
+    expect operator("PLAN p10/7 p10 M-1 ABS 240-250") == "OK\n"
+    for connection in ["before", "after"] {
+      reply = send(connection, "JOIN p10/7 material")
+      expect reply == "{welcome}WANT ABS\nROUND {round_in(reply)}\n"
+      kill()
+      start([])
+    }
+
+    expect_unplanned("p10/8", "material")
+  })
+}
+
+test "a malformed JOIN is still a bad line, and nothing after a refused one is run" {
+  with_planned_only_server(() => {
+    since = checkpoint()
+    expect send("stranger", "JOIN p7/1404 oven") == "BYE bad_line\n"
+    expect since.log_lines().is_empty()
+
+    expect_unplanned("p11/1", "tool", "PLAN p11/1 p11 M-2 PA6 260-280\n")
+    expect operator("CANCEL p11/1") == "ERR unplanned\n"
+  })
+}
+
+test "a refusal is logged in the same form, however long the name" {
+  with_planned_only_server(() => expect_unplanned("n".repeat(each(1, 63, 64, 128)), each(stations)))
+}
+
+test "--planned-only takes no value, and isn't saved" {
+  with_planned_only_server(() => {
+    expect run_command("--listen 127.0.0.1:8091 --planned-only={each("true", "false")}").exit_code
+      == 2
+    expect operator(job_plan) == "OK\n"
+    expect_unplanned("p7/1404", "tool")
+
+    start(listen_settings)
+    replies = stations.map(station => join("p7/1404", station))
+    round = round_in(replies[0])
+    expect replies.all(reply => reply == "{welcome}ROUND {round}\n")
+    all_but_one_confirm("p7/1404", round)
+    _ = last_confirm("p7/1404", round)
+  })
+}
+
+test "with --planned-only, a station still learns an outcome, even of a changeover with no plan" {
+  with_server(() => {
+    unplanned_round = join_all("m1")
+    all_but_one_confirm("m1", unplanned_round)
+    unplanned_commit = last_confirm("m1", unplanned_round)
+    _ = join_all("unfinished")
+
+    start(listen_settings + ["--planned-only"])
+    planned_commit = last_confirm(job, nearly_confirm_job(), " 230")
+    for line in ["PLAN dropped p8 M R 1-2", "CANCEL dropped"] { expect operator(line) == "OK\n" }
+
+    since = checkpoint()
+    expect send("first", "JOIN m1 tool") == "{welcome}{unplanned_commit}"
+    expect send("second", "JOIN {job} tool") == "{welcome}{planned_commit}"
+    expect send("third", "JOIN dropped tool").starts_with("{welcome}CANCELLED ")
+    expect since.log_lines().is_empty()
+    expect_unplanned("unfinished", "tool")
+  })
+}
+
+test "once memory is full, a JOIN with no plan is still told that it's unplanned" {
+  with_planned_only_server(() => {
+    expect operator(job_plan) == "OK\n"
+    runtime.simulate_memory_shortage(true)
+    expect_unplanned("p7/1024", "tool")
+    expect join(job, "tool") == "BYE full\n"
   })
 }
 

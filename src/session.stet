@@ -6,6 +6,7 @@
 // Each of a barrier's sessions wakes at its deadlines, so one that's stuck in a write can't keep
 // the others waiting.
 import net
+import system
 import server/config
 import server/listener
 import ./barrier { Station }
@@ -14,7 +15,12 @@ import ./commits
 import ./floor { Member }
 import ./protocol
 
-pub fn serve_station(edit connection: listener.Connection, name: Name, station: Station) {
+pub fn serve_station(
+  edit connection: listener.Connection,
+  name: Name,
+  station: Station,
+  is_planned_only: Bool,
+) {
   // A station joins only its own changeover, and only if that has no outcome.
   claim before floor.join(joined, seated, _, _) {
     joined == name and seated == station and last commits.find(name) returned none
@@ -40,11 +46,17 @@ pub fn serve_station(edit connection: listener.Connection, name: Name, station: 
     return connection.send(protocol.welcome(timeouts) + protocol.announcement(outcome))
   }
 
+  // A plan stays open until its changeover has an outcome, so this needn't be checked again.
+  open_plan = commits.find_plan(name)
+  if is_planned_only and open_plan is none {
+    return refuse_unplanned(edit connection, name, station)
+  }
+
   // Outcomes are kept forever. Once they fill the memory, the old ones can still be asked for.
   if not config.has_memory_for_growth() { fail listener.EndReason.full }
 
   var heard_at = Clock.monotonic()
-  member = floor.join(name, station, commits.find_plan(name), heard_at)
+  member = floor.join(name, station, open_plan, heard_at)
   connection.idle_timeout = forever  // From here on, the barrier's timeouts apply.
   connection.send(protocol.welcome(timeouts))
 
@@ -110,6 +122,12 @@ pub fn serve_station(edit connection: listener.Connection, name: Name, station: 
 
     heard_at = now
   }
+}
+
+fn refuse_unplanned(edit connection: listener.Connection, name: Name, station: Station) {
+  // The log would put a long name in quotes, though every name is one harmless word.
+  Log.line("refused {system.unquoted_line(name)} {station.name}: unplanned")
+  connection.send("BYE unplanned\n")
 }
 
 // Returns the station's next line, or none if there may be something else to do first.

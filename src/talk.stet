@@ -18,7 +18,7 @@ pub const options: listener.Options = listener.Options {
 // The right to make a listing, which one connection has at a time.
 pub shared port ListingTurn = Semaphore
 
-pub fn handle_connection(edit connection: listener.Connection) {
+pub fn handle_connection(edit connection: listener.Connection, is_planned_only: Bool) {
   loop {
     connection.mark_idle()  // A shutdown doesn't wait for a connection that is between requests.
     line = connection.read_line(protocol.max_line_size)
@@ -26,7 +26,9 @@ pub fn handle_connection(edit connection: listener.Connection) {
     // The client may be speaking some other protocol, so its later lines mustn't run as requests.
     request = protocol.parse_request(line) else return connection.send(protocol.bad_line)
     match request {
-      :join(name, station) => return session.serve_station(edit connection, name, station)
+      :join(name, station) => {
+        return session.serve_station(edit connection, name, station, is_planned_only)
+      }
       :status => send_listing(edit connection)
       :status_of(name) => connection.send(status.of_one(name))
       :order(name, order) => {
