@@ -1318,6 +1318,79 @@ test "once memory is full, a JOIN with no plan is still told that it's unplanned
   })
 }
 
+test "a plan lets no station in until it's on disk, or if it can't be saved" {
+  with_planned_only_server(() => {
+    is_saved = each(true, false)
+    set_disk_fault(if is_saved { :slow(2s) } else { :error })
+    expect operator(job_plan) == ""
+    expect send("early", "JOIN {job} tool") == "BYE unplanned\n"
+
+    set_disk_fault(:ok)
+    wait(5s)
+    expect receive("operator") == if is_saved { "OK\n" } else { "ERR not_saved\n" }
+    if is_saved { _ = join_planned(job, job_wants) } else { expect_unplanned(job, "tool") }
+  })
+}
+
+test "whatever fails as stations race their plan, each is refused or held to a plan that lasts" {
+  set_time_limit(120s)
+  with_planned_only_server(() => {
+    delays = [0s, 5ms, 1s]
+    (answer, replies) = simulate(
+      () => tasks.all(
+        () => answer_to("operator", job_plan),
+        () => tasks.map_index(
+          3,
+          i => answer_to(stations[i], "JOIN {job} {stations[i]}", delays[i]),
+        ),
+      )
+    )
+    restart(:power_loss)
+    has_plan = operator("STATUS {job}").contains(job_setup)
+    if answer == "OK\n" { expect has_plan }
+    for i, reply in replies {
+      // A fault may end the connection before the first reply, or just after it.
+      if reply.strip_prefix(welcome) is some(notices) {
+        expect has_plan and (notices == "" or notices.starts_with("WANT {job_wants[i]}\nROUND "))
+      } else {
+        expect ["BYE unplanned\n", ""].has(reply)
+      }
+    }
+  })
+}
+
+test "a station that joins as its plan is closed learns the outcome, and is never refused" {
+  with_planned_only_server(() => {
+    round = nearly_confirm_job()
+    (sender, line, outcome) = each(
+      ("operator", "CANCEL {job}", "CANCELLED "),
+      ("{job} temperature", "CONFIRM {round} 230", "COMMITTED {round} "),
+    )
+    set_disk_fault(:slow(300ms))
+    delay = each(100ms, 300ms, 1s)
+    (_, reply) = simulate(
+      only: [],
+      () => tasks.all(
+        () => send_later(0s, sender, line),
+        () => send_later(delay, "again", "JOIN {job} tool"),
+      ),
+    )
+    expect reply.starts_with(welcome) and reply.lines().last()?.starts_with(outcome) == true
+  })
+}
+
+test "with --planned-only, a round whose commit wasn't saved starts over with its plan" {
+  with_planned_only_server(() => {
+    first = nearly_confirm_job()
+    set_disk_fault(each(scenarios.DiskFault.full, :error))
+    expect send("{job} temperature", "CONFIRM {first} 230") == "OK\n"
+    set_disk_fault(:ok)
+    wait(3s)
+    expect_round(job, job_wants, "{after(first)} not_saved tool,material,temperature")
+    expect send("{job} tool", "READY {after(first)}") == "ERR mismatch\n"
+  })
+}
+
 // ## A model
 // It's written from the owner's words and README.md. After each of any run of steps, it checks
 // every byte that each station was sent, which connections were closed, and what the operator sees.
