@@ -1429,12 +1429,19 @@ type Step =
   | minute_passes
   | minute_passes_with_pings
   | server_restarts(Ending)
+  | option_changes(Ending)  // It restarts with --planned-only if that was off, or else without.
 
 // Steps are taken in the first 15 seconds of a minute. So silences run out in the next 15 and
 // verifications after that, and no deadline is a near thing.
 const model_silence = 75s
 const model_verify = 95s
 const model_welcome = "OK silence_ms=75000 verify_ms=95000\n"
+
+fn model_settings(is_planned_only: Bool) -> List<Text> {
+  var settings = listen_settings + ["--silence-timeout", "75s", "--verify-timeout", "95s"]
+  if is_planned_only { settings.push("--planned-only") }
+  settings
+}
 
 // One connection, with what it has had and should have had since it was last checked.
 data Link { got: Text = "", owed: Text = "", is_closed: Bool = false, should_close: Bool = false }
@@ -1455,6 +1462,7 @@ data Model {
   announcement: Text? = none,
   recipe: Recipe? = none,
   is_cancelled: Bool = false,
+  is_planned_only: Bool = false,
 }
 
 fn Model.link(edit self, connection: Str) -> edit Link { @links.get_or_insert(connection, Link {}) }
@@ -1558,11 +1566,20 @@ fn Model.missing(self) -> Text {
   [0, 1, 2].filter(place => not done.has(place)).map(place => stations[place]).join(",")
 }
 
+fn Model.needs_plan(self) -> Bool {
+  @is_planned_only and @recipe is none and @announcement is none
+}
+
 fn Model.connect(edit self, place: Place) {
   @link_count += 1
   connection = "{@name} {stations[place]} {@link_count}"
   holder = Holder { connection, heard_at: Clock.monotonic() }
   @exchange(connection, "JOIN {@name} {stations[place]}\n")
+  if @needs_plan() {
+    @holders[place] = holder
+    return @dismiss(place, "BYE unplanned\n")
+  }
+
   @link(connection).owed.add(model_welcome)
   if @announcement is some(announcement) {
     @holders[place] = holder
@@ -1730,7 +1747,7 @@ fn Factory.restart_server(edit self, ending: Ending) {
     model.links = Map()
   }
 
-  start([])
+  start(model_settings(@models[0].is_planned_only))
 }
 
 fn Factory.take_step(edit self, step: Step) {
@@ -1756,6 +1773,10 @@ fn Factory.take_step_now(edit self, step: Step) {
       @pass_minute()
     }
     :server_restarts(ending) => @restart_server(ending)
+    :option_changes(ending) => {
+      for edit model in @models { model.is_planned_only = not model.is_planned_only }
+      @restart_server(ending)
+    }
   }
 
   for edit model in @models {
@@ -1765,8 +1786,8 @@ fn Factory.take_step_now(edit self, step: Step) {
 }
 
 fn follow_model(steps: [Step]) {
-  settings = ["--listen", "127.0.0.1:8090", "--silence-timeout", "75s", "--verify-timeout", "95s"]
-  scenarios.run(main, settings: settings, () => {
+  settings = model_settings(false)
+  scenarios.run(main, settings: settings.map(setting => setting[..]), () => {
     models = Machine.all.map(machine => Model { name: machine.name })
     var factory = Factory { models, minute_began: Clock.monotonic() }
     for machine in Machine.all { factory.take_step(:act(machine, :everyone_connects)) }
@@ -1774,6 +1795,7 @@ fn follow_model(steps: [Step]) {
 
     // Whatever went before, each changeover that wasn't cancelled can still commit.
     for machine in Machine.all {
+      if factory.models[Int(machine)].needs_plan() { factory.take_step(:plan(machine, :usual)) }
       factory.take_step(:act_while_verifying(machine, :everyone_confirms))
       expect factory.models[Int(machine)].announcement is not none
     }
@@ -1789,6 +1811,12 @@ test "two planned machines follow the model" (steps: List<Step>) {
   set_time_limit(120s)
   plans: List<Step> = [:plan(:m1, :usual), :plan(:m2, :moved)]
   follow_model(plans + steps)
+}
+
+test "two machines follow the model under --planned-only" (steps: List<Step>) {
+  set_time_limit(120s)
+  opening: List<Step> = [:option_changes(:kill), :plan(:m1, :usual)]
+  follow_model(opening + steps)
 }
 
 // Generated runs vary, so this one is sure to meet each cause of a restart.
@@ -1829,5 +1857,25 @@ test "two machines follow the model through every turn of a plan" {
     :plan(:m2, :moved),
     :act_while_verifying(:m2, :everyone_confirms),
     :act(:m2, :cancel),
+  ])
+}
+
+test "two machines follow the model as --planned-only is turned on and off" {
+  ending = each(Ending.all)
+  follow_model([
+    :act_while_verifying(:m1, :confirm(1)),
+    :option_changes(ending),
+    :act_while_verifying(:m1, :everyone_confirms),
+    :act(:m1, :cancel),
+    :plan(:m2, :moved),
+    :act_while_verifying(:m2, :connect(1)),
+    :plan(:m1, :moved),
+    :act(:m1, :connect(0)),
+    :act_while_verifying(:m2, :cancel),
+    :act(:m2, :connect(2)),
+    :option_changes(ending),
+    :act_while_verifying(:m1, :everyone_confirms),
+    :option_changes(ending),
+    :act(:m1, :connect(1)),
   ])
 }
