@@ -36,6 +36,11 @@ claim never uses floor.reopen except [recorder.record]
 claim never uses floor.finish except [recorder.record]
 claim never uses floor.cancel except [planner.carry_out]
 
+// The option reaches every JOIN.
+claim before run_listener(_, is_planned_only) {
+  any cli.read<Options>(_, _, _, _, _) returned options { is_planned_only == options.planned_only }
+}
+
 // Only a listing looks at every barrier or plan, and it waits for its turn.
 claim never uses floor.all_barriers except [talk.send_listing]
 claim never uses commits.all_plans except [talk.send_listing]
@@ -52,6 +57,8 @@ data Options is cli.Cli {
 }
 
 fn run_listener(address: net.Address, is_planned_only: Bool) {
+  claim before session.serve_station(_, _, _, is_passed) { is_passed == is_planned_only }
+
   has_listened = listener.serve(
     address.host,
     address.port,

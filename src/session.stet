@@ -6,9 +6,11 @@
 // Each of a barrier's sessions wakes at its deadlines, so one that's stuck in a write can't keep
 // the others waiting.
 import net
+import shared_state
 import system
 import server/config
 import server/listener
+import server/saved_state
 import ./barrier { Station }
 import ./changeover { Name }
 import ./commits
@@ -34,6 +36,25 @@ pub fn serve_station(
   claim before floor.replan(planned, plan) {
     planned == name and last commits.find_plan(name) returned some(plan)
   }
+
+  // With --planned-only, no station is seated without a plan, so no barrier starts without one.
+  claim before floor.join(_, _, plan, _) { plan is not none or not is_planned_only }
+
+  // Only that option refuses a station, and never one that has a plan or an outcome to learn of.
+  claim before refuse_unplanned(_, _, _) {
+    is_planned_only
+      and (last commits.find(name) returned none)
+      and (last commits.find_plan(name) returned none)
+  }
+
+  // A refused JOIN changes no barrier and saves nothing.
+  claim refuse_unplanned never called
+    or (floor.join never called and floor.replan never called and floor.apply_timeouts never called)
+  claim if succeeds {
+    refuse_unplanned never called or shared_state.change never called
+  }
+
+  claim never uses saved_state.Database.change
 
   // It's asked, or counts as caught up, only if the system has just said that nothing is waiting.
   claim before Member.ask(_, _) { last Net.peek returned :quiet }
