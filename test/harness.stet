@@ -9,13 +9,15 @@ pub const stations: List<Text> = ["tool", "material", "temperature"]
 fn port() -> net.Port { settings.port("PORT") else panic("PORT isn't set") }
 
 // Starts the server with timeouts that a slow machine won't reach.
-pub fn start_server() -> exec.Child {
+pub fn start_server(is_planned_only: Bool = false) -> exec.Child {
   program = Env.get("PROGRAM") else panic("PROGRAM isn't set")
-  command = exec.any_program(program, [
+  var arguments: List<Text> = [
     "--listen=127.0.0.1:{port()}",
     "--silence-timeout=5m",
     "--verify-timeout=5m",
-  ])
+  ]
+  if is_planned_only { arguments.push("--planned-only") }
+  command = exec.any_program(program, arguments)
   :started(server) =
     exec.start(command, exec.Start { output: :pipe }) else panic("the server didn't start")
   if Exec.stream(server, :output)?.next() is none { panic("the server didn't start") }
