@@ -10,6 +10,7 @@ machines can be changing over at once, and plans, commits and cancellations are 
 
 `--data` names the folder for what's saved (`data`). `--silence-timeout` is how long a station may
 send nothing (`15s`), and `--verify-timeout` is how long the stations have to confirm (`30s`).
+`--planned-only` refuses a station whose changeover has no plan (see Plans).
 There's no sign-in, so listen only on a network that you trust.
 
 After the first run, set `DATA_THERE=1` in its environment. Otherwise a wrong or missing folder
@@ -56,13 +57,13 @@ Plans). Notices can come between replies:
 | `VERIFY round` | All three are ready. Check again, and then CONFIRM or WITHDRAW |
 | `COMMITTED round time` | Resume production. This is final, and the connection closes |
 | `CANCELLED time` | An operator called it off. This is final, and the connection closes |
-| `BYE reason` | The connection closes: `silent`, `replaced`, `bad_line`, `full` or `shutdown` |
+| `BYE reason` | The connection closes: `silent`, `replaced`, `bad_line`, `unplanned`, `full` or `shutdown` |
 
 A round's cause is `withdrew`, `disconnected`, `silent`, `replaced` (the station joined again on
 another connection), `no_answer` (it didn't confirm in time, or couldn't be caught up on),
 `not_saved` (the server couldn't save the commit), `mismatch` or `replanned`, which has `operator`
 in place of the stations. If a connection ends without COMMITTED or CANCELLED, join again to learn
-the outcome.
+the outcome. After `BYE unplanned`, check the name first.
 
 **The order of lines.** One station's lines count in the order that it sent them, and different
 stations' in the order that the server reads them, which may not be the order in which they arrived.
@@ -103,6 +104,18 @@ unfitting one gets `ERR mismatch` and doesn't count, and from a station that was
 the round. Once the round is decided, it gets `ERR too_late` instead. With no plan, an answer with a
 reading gets `ERR unplanned` and doesn't count.
 
+**Insisting on plans.** With `--planned-only`, which takes no value, stations can't start a
+changeover that has no open plan. So a mistyped order is caught at the station:
+
+    > JOIN p7/1024 tool
+    BYE unplanned
+
+The connection closes, and anything sent after the JOIN is ignored. That's the reply even if memory
+is full. The server logs `refused p7/1024 tool: unplanned`, and doesn't remember the name, which can
+be joined once a PLAN for it has got `OK`. A station that joins a committed or cancelled changeover
+is still told of that outcome, even if it never had a plan. The option isn't saved, so the server
+may be started with it or without it on the same data.
+
 ## Who's holding things up
 On a connection that hasn't joined, `STATUS` lists the changeovers that are under way or have an
 open plan, and `STATUS name` shows one. The reply is `OK n` and then n lines. In bash:
@@ -122,7 +135,7 @@ last line. A changeover is `idle` if no station is connected, and `STATUS name` 
 
 The readings are the latest from the present connections of tool, material and temperature, fitting
 or not, stale answers aside, or else `?`. A commit keeps those last confirmed before the decision.
-Restarts, plans, commits and cancellations are logged to standard error.
+Restarts, plans, commits, cancellations and unplanned JOINs are logged to standard error.
 
 ## What's proved
 These hold for one changeover's barrier (src/barrier.stet), whatever events it's given:
@@ -165,6 +178,10 @@ These hold for the code around them:
 - An event on one changeover's barrier leaves every other barrier as it was.
 - A station is only ever announced the outcome that the latest lookup of its changeover found, and
   joins a barrier only if that found none.
+- With `--planned-only`, a station joins a barrier only if the latest lookup found a plan for its
+  changeover. It's refused as unplanned only with that option, and only if the latest lookups found
+  neither a plan nor an outcome. A JOIN that's refused so takes no seat, changes no barrier and
+  saves nothing.
 - A station is reported as asked, or as caught up, only if its socket had nothing waiting at the
   latest look.
 - A decided round is reopened only if no outcome was found after the save had ended for certain, and
@@ -179,9 +196,13 @@ The rest is tested, mostly by running the whole server on a simulated network, d
 - Parsing and wording lines, noticing closed connections, and waking at the deadlines.
 - That a barrier is told of each event, with the right changeover, station and time. A model of two
   machines checks every byte that their stations are sent, through timeouts, replaced connections,
-  plans, cancellations and restarts of the server.
+  plans, cancellations and restarts of the server, with and without `--planned-only`.
 - Which refusal an order gets, that a good one is taken, that an outcome frees the machine, and that
   a saved plan reaches its barrier.
+- That every new commit has a plan under `--planned-only`, from the JOIN to the save. The steps are
+  proved above: a station joins only with an open plan, that stays open until there's an outcome,
+  and a commit has the plan in force. Putting them together is only tested, and so are the refusal's
+  reply and log line, and that other stations are sent nothing.
 - That an order which got `OK` survives a power failure, that one which got `ERR not_saved` is gone,
   and what operators and stations are told when an order races the commit or another order.
 - That catching up misses no line, even one that's already in the server's own buffer. So it's
@@ -199,7 +220,8 @@ test/run.stet takes 3,300 machines through the built server at once, fills its 1
 and then kills it. test/held_up.stet pauses the built server while a withdrawal, a close or a reset
 races the last CONFIRM. test/crowd.stet checks that a station doesn't wait behind a crowd of
 operators. test/plans.stet opens 10,000 of the longest plans, lists them, commits or cancels 3,000
-at once, and then kills the server.
+at once, and then kills the server. test/planned_only.stet has 5,000 mistyped orders refused in the
+middle of a planned round.
 
 ## The source
 main.stet starts the server. talk.stet takes each connection, and passes it to session.stet for a
