@@ -41,6 +41,7 @@ fn main() {
   }
 
   refuse_crowd()
+  operator = Client()  // On a slow machine, the first has been silent for too long by now.
   operator.send("STATUS")
   if operator.receive("OK ") != "1" { panic("a refused name is in the listing") }
   _ = operator.receive("p7/1044 verifying ")

@@ -56,6 +56,7 @@ fn use_plans() {
     }
   }
 
+  operator = Client()  // On a slow machine, the first has been silent for too long by now.
   operator.send("STATUS")
   _ = operator.receive("OK {max_open_plans}")
   for plan in 0..joined_count {
