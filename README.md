@@ -180,8 +180,7 @@ These hold for the code around them:
   joins a barrier only if that found none.
 - With `--planned-only`, a station joins a barrier only if the latest lookup found a plan for its
   changeover. It's refused as unplanned only with that option, and only if the latest lookups found
-  neither a plan nor an outcome. A JOIN that's refused so takes no seat, changes no barrier and
-  saves nothing.
+  neither a plan nor an outcome. Such a refusal seats nobody, changes no barrier and saves nothing.
 - A station is reported as asked, or as caught up, only if its socket had nothing waiting at the
   latest look.
 - A decided round is reopened only if no outcome was found after the save had ended for certain, and
