@@ -138,13 +138,17 @@ or not, stale answers aside, or else `?`. A commit keeps those last confirmed be
 Restarts, plans, commits, cancellations and unplanned JOINs are logged to standard error.
 
 ## What's proved
-These hold for one changeover's barrier (src/barrier.stet), whatever events it's given:
-- A round is decided exactly when its three confirmations have come in time, and each connection has
-  then been reported as caught up in time, with every station still joined and none silent.
-- A station's confirmation counts only once it has been reported as asked in that round, and nobody
-  is asked until all three are ready.
-- The only answer that's ever recorded is the speaker's own, for the current round. A round's
-  number never goes back, and nor does its phase.
+A changeover's *barrier* (src/barrier.stet) keeps its stations and their answers in memory. Once it
+has *decided* a round, the commit is saved in the store, and then announced.
+
+These hold for a barrier, going by the events and times that it's told of. That it's told of each
+one is only tested, and it isn't told of a reconnection that gets `BYE full`.
+- A round is decided exactly when all three stations have confirmed in time, and the server has then
+  caught up on each connection in time, with every station still joined and none silent.
+- A station's confirmation counts only once it has been asked to verify that round, and nobody is
+  asked until all three are ready.
+- A station can answer only for itself, and only for the current round. A round's number never goes
+  back, and nor does its phase.
 - With a plan, an answer counts only if its reading fits, and with none, only if it has no reading.
   A round has one plan from start to end, and is decided only on three confirmed readings that fit
   it. Those are from each station's last CONFIRM that got `OK` before the decision.
@@ -153,42 +157,45 @@ These hold for one changeover's barrier (src/barrier.stet), whatever events it's
   answers. No other message does, and nor does the plan that it already has.
 - A station's silence is timed from its own last message, and the verification from its start. The
   barrier's next deadline is exactly the first moment at which a timeout applies.
-- A station loses its seat exactly when it has been silent for the timeout, leaves or is replaced.
-  The others keep theirs.
+- A station is dropped exactly when it has been silent for the timeout, leaves or is replaced. The
+  others stay joined.
 - `OK` to a WITHDRAW means that the round is over, and `OK` to an answer in an undecided round means
-  that it stands. Each `ERR` is chosen exactly when the protocol says.
+  that it stands. Each `ERR` to a station is chosen exactly when the protocol says.
 - No station can undo a decision.
-- The stations that it's said to be waiting for are exactly those whose answer is missing, or that
-  haven't been caught up on.
+- The barrier is waiting for exactly the stations whose answer is missing, or that the server hasn't
+  caught up on.
 
-These hold for the store:
-- No change replaces or removes a commit or a cancellation, or gives a changeover both.
-- The only commit that's ever added has the name and round of a `Decision`. That can't be copied,
-  and reopening the round uses it up. That its changeover's barrier is decided in that round is
-  checked each time one is made.
-- Saving a `Decision` adds its commit exactly when the changeover has no outcome, and the round's
-  plan, or its lack of one, is still in force. A planned commit has that plan and the decision's
-  readings, which fit it.
-- No change gives a machine a second open plan, opens a plan for a changeover that has an outcome,
-  or closes one that has none.
-- When the store says `OK` to an order, that plan or cancellation is in it, and a refusal changes
-  nothing. No order changes another changeover.
+These hold for each change that the store saves:
+- A commit or a cancellation is never replaced or removed, and no changeover gets both.
+- A commit has the name and round of the decision that was handed over to be saved. That the barrier
+  did decide that round is checked at every handover. Once a decision has been given up, so that the
+  stations can verify again, it can't be saved.
+- A decision becomes a commit exactly when the changeover has no outcome, and the round's plan, or
+  its lack of one, is still in force. A planned commit has that plan and the decision's readings,
+  which fit it.
+- A machine never gets a second open plan. A plan stays open until its changeover has an outcome,
+  and none is opened after that.
+- When the store says `OK` to a PLAN or CANCEL, that plan or cancellation is in it, and when it
+  refuses one, nothing changes. No order changes another changeover.
 
-These hold for the code around them:
+These hold for the code around them. Where it looks up a plan or an outcome in the store, they go by
+what the latest lookup found. That a lookup finds just what's on disk is only tested.
 - An event on one changeover's barrier leaves every other barrier as it was.
-- A station is only ever announced the outcome that the latest lookup of its changeover found, and
-  joins a barrier only if that found none.
-- With `--planned-only`, a station joins a barrier only if the latest lookup found a plan for its
-  changeover. It's refused as unplanned only with that option, and only if the latest lookups found
-  neither a plan nor an outcome. Such a refusal seats nobody, changes no barrier and saves nothing.
-- A station is reported as asked, or as caught up, only if its socket had nothing waiting at the
-  latest look.
-- A decided round is reopened only if no outcome was found after the save had ended for certain, and
-  its decision clears it away only if one was found. An order clears a barrier away only if its
-  cancellation was found.
+- The only outcome that a station is told of is the one found for its changeover, and it joins a
+  barrier only if none was found.
+- With `--planned-only`, a station joins a barrier only if a plan was found for its changeover. It's
+  refused as unplanned only with that option, and only if neither a plan nor an outcome was found.
+  Such a refusal changes no barrier and saves nothing.
+- A station counts as asked to verify, or as caught up on, only if its socket had nothing waiting at
+  the latest look.
+- A decided round starts over only if its save has ended for certain, and no outcome was found after
+  that.
+- A save clears a barrier away only if the changeover's outcome was found, and an order does so only
+  if its cancellation was found.
 
 The proofs stop there. They take the word of Stet's libraries for what the store and the sockets do,
-and say nothing about a call that panics, or about what other tasks do between two calls.
+and say nothing about a call that panics, or about what other tasks do between two calls. Nor do
+they say that a station or an operator is ever answered. REVIEWS.md has the known failures.
 
 ## What's only tested
 The rest is tested, mostly by running the whole server on a simulated network, disk and clock:
@@ -196,8 +203,9 @@ The rest is tested, mostly by running the whole server on a simulated network, d
 - That a barrier is told of each event, with the right changeover, station and time. A model of two
   machines checks every byte that their stations are sent, through timeouts, replaced connections,
   plans, cancellations and restarts of the server, with and without `--planned-only`.
-- Which refusal an order gets, that a good one is taken, that an outcome frees the machine, and that
-  a saved plan reaches its barrier.
+- What STATUS shows, and that a good JOIN is let in.
+- Which refusal an order gets, what it's told after a failed save, that a good one is taken, that an
+  outcome frees the machine, and that a saved plan reaches its barrier.
 - That every new commit has a plan under `--planned-only`, from the JOIN to the save. The steps are
   proved above: a station joins only with an open plan, that stays open until there's an outcome,
   and a commit has the plan in force. Putting them together is only tested, and so are the refusal's
@@ -207,10 +215,10 @@ The rest is tested, mostly by running the whole server on a simulated network, d
 - That catching up misses no line, even one that's already in the server's own buffer. So it's
   tested, and not proved, that trouble which arrived before the last CONFIRM stops the commit, and
   that a CONFIRM which arrived before VERIFY was sent is early.
-- That each decided round gets one `Decision`, which is then saved. If the task that has it is
+- That each decided round is handed over once, and is then saved. If the task that has it is
   stopped, as it may be when memory runs short, another takes over and finds out if it was saved.
-- That a lookup finds only what's on disk, and that all stations learn the same outcome, with a
-  crash, a power failure or a disk fault at each step of the save.
+- That all stations learn the same outcome, with a crash, a power failure or a disk fault at each
+  step of the save.
 - That round ids differ after a restart of the server, or after everyone has left. They begin with
   63 random bits, so a repeat is very unlikely and not impossible.
 - The reason in each `BYE`, and the limits on lines and on time. Full memory is only simulated.
