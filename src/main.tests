@@ -672,7 +672,7 @@ test "a station's line may have 256 bytes and a CR, and no notice waits for its 
   })
 }
 
-test "once memory is full, a JOIN is refused unless its changeover has committed" {
+test "once memory is full, a new station is refused unless its changeover has committed" {
   with_server(() => {
     round = join_all("m1")
     all_but_one_confirm("m1", round)
@@ -691,6 +691,21 @@ test "once memory is full, a JOIN is refused unless its changeover has committed
 
     runtime.simulate_memory_shortage(false)
     expect join("m3", "tool").starts_with("{welcome}ROUND ")
+  })
+}
+
+test "a station that reconnects is let in when memory is full, and its old CONFIRM is thrown out" {
+  with_server(() => {
+    first = join_all("m1")
+    all_but_one_confirm("m1", first)
+    runtime.simulate_memory_shortage(true)
+
+    notice = "ROUND {after(first)} replaced tool\n"
+    expect send("rebooted", "JOIN m1 tool") == "{welcome}{notice}"
+    expect_goodbye("m1 tool", "BYE replaced\n")
+    for station in stations[1..] { expect receive("m1 {station}") == notice }
+    expect send("m1 temperature", "CONFIRM {first}") == "ERR stale\n"
+    expect send("operator", "STATUS m1").starts_with("OK 1\nm1 gathering ")
   })
 }
 
