@@ -28,6 +28,13 @@ pub fn serve_station(
     joined == name and seated == station and last commits.find(name) returned none
   }
 
+  // However this ends, no old connection is left speaking for the station: the barrier hears of the
+  // JOIN, unless the changeover is over, or can't have begun, or the station has no seat in it.
+  claim floor.join called
+    or (last commits.find(name) returned some(_))
+    or refuse_unplanned called
+    or (last floor.find(name) returned found and found?.seat(station) is none)
+
   // The only outcome that it's told of is the one that's on disk for its changeover.
   claim before protocol.announcement(outcome) { last commits.find(name) returned some(outcome) }
 
