@@ -29,6 +29,8 @@
 10. A machine never has two open plans.
 11. While `--planned-only` is on, every new commit has a plan.
 12. A JOIN that gets `BYE unplanned` changes nothing, and no other station hears of it.
+13. Once the server has read a station's new JOIN, no undecided round commits on what that station
+    said before, however full memory is.
 
 ## Other rules
 - A round is decided when the server has accepted the third confirmation, and then found nothing
@@ -70,8 +72,8 @@
   between turns. `STATUS name` doesn't wait for a turn.
 - There may be 10,000 connections, or as many as fit in memory and open files. More get `BYE full`.
 - Commits and cancellations are kept forever, at about 250 bytes of memory each, and more with a
-  plan. Once memory is 70% full, a JOIN gets `BYE full`, unless its changeover has an outcome or
-  it's due `BYE unplanned`. A CANCEL still works then.
+  plan. Once memory is 70% full, a JOIN gets `BYE full`, unless it takes the place of a connected
+  station, its changeover has an outcome or it's due `BYE unplanned`. A CANCEL still works then.
 - Limit: VERIFY carries only the round's id. So a CONFIRM that a faulty station sends unasked counts
   if it crosses VERIFY on the wire.
 - Limit: if a station dies just after a line that the server is slow to read, its CONFIRM may count

@@ -71,7 +71,12 @@ So a station is sent VERIFY only once its connection has nothing unread, and a C
 before then is early. And after the third CONFIRM the server catches up: it decides the round only
 once it has found nothing unread on each of the three connections. A WITHDRAW or a close that
 reached the server before that CONFIRM always stops the commit. A later one either stops it or is
-too late. A JOIN on a new connection counts only once it's read.
+too late.
+
+**A JOIN counts only once it's read.** One that takes the place of a connected station is let in
+even when memory is full. But a connection that's turned away before its JOIN is read can't count,
+as when the server has all the connections that it can take. That gets `BYE full` or a reset, and
+what the station said on its old connection stands until that closes or goes silent.
 
 ## Plans
 An operator gives orders on a connection that hasn't joined, which stays open after `OK` or `ERR`:
@@ -142,7 +147,7 @@ A changeover's *barrier* (src/barrier.stet) keeps its stations and their answers
 has *decided* a round, the commit is saved in the store, and then announced.
 
 These hold for a barrier, going by the events and times that it's told of. That it's told of each
-one is only tested, and it isn't told of a reconnection that gets `BYE full`.
+one is only tested, apart from a reconnection (below).
 - A round is decided exactly when all three stations have confirmed in time, and the server has then
   caught up on each connection in time, with every station still joined and none silent.
 - A station's confirmation counts only once it has been asked to verify that round, and nobody is
@@ -183,6 +188,8 @@ what the latest lookup found. That a lookup finds just what's on disk is only te
 - An event on one changeover's barrier leaves every other barrier as it was.
 - The only outcome that a station is told of is the one found for its changeover, and it joins a
   barrier only if none was found.
+- A JOIN that has been read reaches its barrier, however full memory is, unless an outcome was
+  found, it's refused as unplanned, or the station was found to have no connection there.
 - With `--planned-only`, a station joins a barrier only if a plan was found for its changeover. It's
   refused as unplanned only with that option, and only if neither a plan nor an outcome was found.
   Such a refusal changes no barrier and saves nothing.

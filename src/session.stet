@@ -80,8 +80,11 @@ pub fn serve_station(
     return refuse_unplanned(edit connection, name, station)
   }
 
-  // Outcomes are kept forever. Once they fill the memory, the old ones can still be asked for.
-  if not config.has_memory_for_growth() { fail listener.EndReason.full }
+  // Outcomes are kept forever. Once they fill the memory, the old ones can still be asked for, and
+  // a station can still take its own place, which adds nothing.
+  if floor.find(name)?.seat(station) is none and not config.has_memory_for_growth() {
+    fail listener.EndReason.full
+  }
 
   var heard_at = Clock.monotonic()
   member = floor.join(name, station, open_plan, heard_at)

@@ -9,7 +9,7 @@ pub const stations: List<Text> = ["tool", "material", "temperature"]
 fn port() -> net.Port { settings.port("PORT") else panic("PORT isn't set") }
 
 // Starts the server with timeouts that a slow machine won't reach.
-pub fn start_server(is_planned_only: Bool = false) -> exec.Child {
+pub fn start_server(is_planned_only: Bool = false, has_64_mb: Bool = false) -> exec.Child {
   program = Env.get("PROGRAM") else panic("PROGRAM isn't set")
   var arguments: List<Text> = [
     "--listen=127.0.0.1:{port()}",
@@ -18,8 +18,12 @@ pub fn start_server(is_planned_only: Bool = false) -> exec.Child {
   ]
   if is_planned_only { arguments.push("--planned-only") }
   command = exec.any_program(program, arguments)
-  :started(server) =
-    exec.start(command, exec.Start { output: :pipe }) else panic("the server didn't start")
+  var start = exec.Start { output: :pipe }
+  if has_64_mb {
+    start.settings.push(exec.EnvVar { name: "STET_MEMORY", value: "64M" })
+  }
+
+  :started(server) = exec.start(command, start) else panic("the server didn't start")
   if Exec.stream(server, :output)?.next() is none { panic("the server didn't start") }
   server
 }
@@ -42,6 +46,11 @@ pub fn Client.send(edit self, line: Str) {
   @lines.flush()
 }
 
+pub fn Client.ask(edit self, line: Str) -> Text {
+  @send(line)
+  @receive("")
+}
+
 // Reads a line that has to start with `prefix`, and returns the rest of it.
 pub fn Client.receive(edit self, prefix: Str) -> Text {
   line = @lines.read_line(1024).utf8_lossy()
@@ -56,4 +65,28 @@ pub fn Client.get_ready(edit self, name: Str, station: Str) -> Text {
   @send("READY {round}")
   _ = @receive("OK")
   round
+}
+
+// Plans and cancels these old names, each as long as it may be, on 100 connections. Returns false
+// if a PLAN found memory full.
+pub fn add_old_names(first: Int, count: Int) -> Bool {
+  var operators = List<Client>(), has_room = true
+  for _ in 0..100 { operators.push(Client()) }
+  for start in first..first + count by operators.size {
+    for index, edit operator in operators {
+      name = (start + index).zero_pad(128)
+      label = name.last_bytes(32)
+      operator.send("PLAN {name} {label} {label} {label} 1-2\nCANCEL {name}")
+    }
+
+    for edit operator in operators {
+      match (operator.receive("")[..], operator.receive("")[..]) {
+        ("OK", "OK") => {}
+        ("ERR full", "ERR unplanned") => has_room = false
+        (plan, cancel) => panic("an old name got {plan} and {cancel}")
+      }
+    }
+  }
+
+  has_room
 }
