@@ -8,12 +8,16 @@ pub const stations: List<Text> = ["tool", "material", "temperature"]
 
 fn port() -> net.Port { settings.port("PORT") else panic("PORT isn't set") }
 
-// Starts the server with timeouts that a slow machine won't reach.
-pub fn start_server(is_planned_only: Bool = false, has_64_mb: Bool = false) -> exec.Child {
+// Starts the server, by default with timeouts that a slow machine won't reach.
+pub fn start_server(
+  is_planned_only: Bool = false,
+  has_64_mb: Bool = false,
+  silence: Duration = 5m,
+) -> exec.Child {
   program = Env.get("PROGRAM") else panic("PROGRAM isn't set")
   var arguments: List<Text> = [
     "--listen=127.0.0.1:{port()}",
-    "--silence-timeout=5m",
+    "--silence-timeout={silence.seconds()}s",
     "--verify-timeout=5m",
   ]
   if is_planned_only { arguments.push("--planned-only") }
@@ -30,6 +34,22 @@ pub fn start_server(is_planned_only: Bool = false, has_64_mb: Bool = false) -> e
 
 pub fn stop_server(server: exec.Child) {
   if exec.stop(server, :term, 10s) is not :exited(0) { panic("the server didn't stop cleanly") }
+}
+
+// Has strace delay these system calls of the server, for as long as the result lives. Returns none
+// if this machine doesn't have it, or doesn't let it attach.
+pub fn slow_down(server: exec.Child, calls: Str, delay: Duration) -> exec.Child? {
+  arguments: List<Text> = [
+    "--follow-forks",
+    "--output=/dev/null",
+    "--attach={Exec.pid(server)}",
+    "--trace={calls}",
+    "--inject={calls}:delay_exit={delay.ms()}ms",
+  ]
+  command = exec.any_program("strace", arguments)
+  :started(tracer) = exec.start(command, exec.Start { error: :pipe }) else return none
+  report = try Exec.stream(tracer, :error)?.next()
+  if report.contains(" attached") { tracer } else { none }
 }
 
 // The socket stays open for as long as this lives.
@@ -67,17 +87,19 @@ pub fn Client.get_ready(edit self, name: Str, station: Str) -> Text {
   round
 }
 
-// Plans and cancels these old names, each as long as it may be, on 100 connections. Returns false
-// if a PLAN found memory full.
+// The PLAN and the CANCEL of an old name, whose words are as long as they may be.
+pub fn old_name_orders(number: Int) -> Text {
+  name = number.zero_pad(128)
+  label = name.last_bytes(32)
+  "PLAN {name} {label} {label} {label} 1-2\nCANCEL {name}"
+}
+
+// Plans and cancels these old names on 100 connections. Returns false if a PLAN found memory full.
 pub fn add_old_names(first: Int, count: Int) -> Bool {
   var operators = List<Client>(), has_room = true
   for _ in 0..100 { operators.push(Client()) }
   for start in first..first + count by operators.size {
-    for index, edit operator in operators {
-      name = (start + index).zero_pad(128)
-      label = name.last_bytes(32)
-      operator.send("PLAN {name} {label} {label} {label} 1-2\nCANCEL {name}")
-    }
+    for index, edit operator in operators { operator.send(old_name_orders(start + index)) }
 
     for edit operator in operators {
       match (operator.receive("")[..], operator.receive("")[..]) {

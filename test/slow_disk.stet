@@ -1,0 +1,58 @@
+// Floods the built server with orders on a slow disk, while another machine's round goes on. A
+// simulation can't show this, since there a wait for the disk holds up all of a program's threads.
+import exec
+import io
+import tasks
+import ./harness { Client, stations }
+
+// For `time`, each PING and STATUS has to be answered within `max_wait`. Returns false if the disk
+// couldn't be slowed.
+pub fn watch_bystander(calls: Str, delay: Duration, time: Duration, max_wait: Duration) -> Bool {
+  server = harness.start_server(silence: 15s)
+  var clients = List<Client>(), round = "", quiet = Client(), operator = Client()
+  for station in stations {
+    var client = Client()
+    client.send("JOIN by {station}")
+    _ = client.receive("OK ")
+    round = client.receive("ROUND ")
+    if station != "temperature" { ask(edit client, "READY {round}", max_wait) }
+    clients.push(client)
+  }
+
+  _ = quiet.get_ready("quiet", "tool")
+  var flood = List<Client>()
+  for _ in 0..1000 { flood.push(Client()) }
+  tracer = harness.slow_down(server, calls, delay) else return false
+  for index, edit client in flood {
+    client.send(List.filled_by(15, n => harness.old_name_orders(index * 15 + n)).join("\n"))
+  }
+
+  end = Clock.monotonic() + time
+  while Clock.monotonic() < end {
+    for edit client in clients { ask(edit client, "PING", max_wait) }
+    ask(edit operator, "STATUS by", max_wait)
+    status = operator.receive("by gathering waiting_for=temperature ")
+    if not status.contains(" round={round} ") { panic("the round restarted: {status}") }
+    _ = tasks.sleep(200ms)
+  }
+
+  _ = quiet.receive("BYE silent")
+  _ = exec.stop(tracer, :term, 30s)
+  _ = exec.stop(server, :kill, 30s)
+  true
+}
+
+fn ask(edit client: Client, line: Str, max_wait: Duration) {
+  start = Clock.monotonic()
+  client.send(line)
+  _ = client.receive("OK")
+  waited = Clock.monotonic() - start
+  if waited > max_wait { panic("{line} was answered after {waited}") }
+}
+
+// The store calls fsync only to rewrite its files. Slowing just that gets it there in seconds.
+fn main() {
+  if not watch_bystander("fsync", 10s, time: 25s, max_wait: 5s) {
+    io.save("{Env.get("SKIP_FILE") else panic("SKIP_FILE isn't set")}", "strace can't be used here")
+  }
+}
