@@ -59,6 +59,9 @@ data Options is cli.Cli {
 fn run_listener(address: net.Address, is_planned_only: Bool) {
   claim before session.serve_station(_, _, _, is_passed) { is_passed == is_planned_only }
 
+  // Any call of the store may wait for the disk, and hold up its whole thread meanwhile.
+  claim never uses saved_state.Store
+
   has_listened = listener.serve(
     address.host,
     address.port,
