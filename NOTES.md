@@ -31,6 +31,7 @@
 12. A JOIN that gets `BYE unplanned` changes nothing, and no other station hears of it.
 13. Once the server has read a station's new JOIN, no undecided round commits on what that station
     said before, however full memory is.
+14. No save holds up a station's replies, or the status on another connection.
 
 ## Other rules
 - A round is decided when the server has accepted the third confirmation, and then found nothing

@@ -100,7 +100,8 @@ open plans or memory is full.
 name has committed, and `ERR unplanned` if it never had a plan.
 
 Either gets `OK` once it's on disk, or `ERR not_saved` if it can't be saved, which leaves the plan
-as it was. One that finds the round decided waits for the outcome.
+as it was. One that finds the round decided waits for the outcome. Orders and commits wait for the
+disk, but a station's replies and `STATUS` don't, however slow it is and however much is being saved.
 
 **Readings.** With a plan, each READY and CONFIRM has to end with a reading that fits: the mold from
 the tool station, the resin from material, and from temperature a whole number in the range, ends
@@ -174,7 +175,7 @@ These hold for each change that the store saves:
 - A commit or a cancellation is never replaced or removed, and no changeover gets both.
 - A commit has the name and round of the decision that was handed over to be saved. That the barrier
   did decide that round is checked at every handover. Once a decision has been given up, so that the
-  stations can verify again, it can't be saved.
+  stations can verify again, it can't be handed over.
 - A decision becomes a commit exactly when the changeover has no outcome, and the round's plan, or
   its lack of one, is still in force. A planned commit has that plan and the decision's readings,
   which fit it.
@@ -185,6 +186,7 @@ These hold for each change that the store saves:
 
 These hold for the code around them. Where it looks up a plan or an outcome in the store, they go by
 what the latest lookup found. That a lookup finds just what's on disk is only tested.
+- The thread that answers stations and operators never calls the store, even to read.
 - An event on one changeover's barrier leaves every other barrier as it was.
 - The only outcome that a station is told of is the one found for its changeover, and it joins a
   barrier only if none was found.
@@ -224,6 +226,8 @@ The rest is tested, mostly by running the whole server on a simulated network, d
   that a CONFIRM which arrived before VERIFY was sent is early.
 - That each decided round is handed over once, and is then saved. If the task that has it is
   stopped, as it may be when memory runs short, another takes over and finds out if it was saved.
+- That the store's thread does just the save that it's handed, reports how that ended, and has ended
+  every earlier save before it says that one in doubt is settled.
 - That all stations learn the same outcome, with a crash, a power failure or a disk fault at each
   step of the save.
 - That round ids differ after a restart of the server, or after everyone has left. They begin with
@@ -235,10 +239,12 @@ and then kills it. test/held_up.stet pauses the built server while a withdrawal,
 races the last CONFIRM. test/crowd.stet checks that a station doesn't wait behind a crowd of
 operators. test/plans.stet opens 10,000 of the longest plans, lists them, commits or cancels 3,000
 at once, and then kills the server. test/planned_only.stet has 5,000 mistyped orders refused in the
-middle of a planned round.
+middle of a planned round. test/slow_disk.stet has a round go on through a flood of orders, while
+strace delays the store's syncs.
 
 ## The source
 main.stet starts the server. talk.stet takes each connection, and passes it to session.stet for a
 station, or status.stet and planner.stet for an operator, using protocol.stet's lines. plan.stet
 says which readings fit a plan. floor.stet holds every barrier in memory, and recorder.stet saves
-their decisions in commits.stet's store, which also has the plans and cancellations.
+their decisions in commits.stet's store, which also has the plans and cancellations. saver.stet runs
+that store on a thread of its own.

@@ -8,7 +8,7 @@ import server/saved_state
 import server/store
 import ./barrier { Station }
 import ./changeover { Label, Name, Round }
-import ./floor { Decision }
+import ./floor { Verdict }
 import ./plan { Plan, Readings, Setup }
 
 const max_open_plans = 10_000
@@ -97,55 +97,68 @@ fn Commit.fits(self, in_force: Plan?) -> Bool {
 
 fn State.has_outcome(self, name: Name) -> Bool { @commits.has(name) or @cancellations.has(name) }
 
+// What's on disk, for the listener's thread. Reading it from the store would wait for the store's
+// lock, which is held through some syncs. It can move on between any two lookups.
+pub locked port Saved = Snapshot { state, replace }
+
+pub type Snapshot { latest: Frozen<State> }
+
+pub fn snapshot() -> Snapshot { Snapshot { latest: database.state() } }
+
+fn Snapshot.state(self) -> Frozen<State> { @latest }
+
+fn Snapshot.replace(edit self, take latest: Frozen<State>) { @latest = latest }
+
+// The store's thread calls this after each change, before it says how that ended.
+pub fn publish() { Saved.replace(database.state()) }
+
 // Returns the changeover's outcome, if it has one that's safely on disk.
 pub fn find(name: Name) -> Outcome? {
-  state = database.state()
+  state = Saved.state()
   if state.commits.get(name) is some(commit) { return :committed(commit) }
   :cancelled(try state.cancellations.get(name))
 }
 
-// Returns the changeover's open plan, if it has one that's safely on disk.
-pub fn find_plan(name: Name) -> Plan? { database.state().plans.get(name) }
+// Returns the changeover's open plan, if it has one that's safely on disk. An outcome closes the
+// plan, so to be sure that a changeover has neither, look for the plan first.
+pub fn find_plan(name: Name) -> Plan? { Saved.state().plans.get(name) }
 
-pub fn plan_count() -> Size { database.state().plans.size() }
+pub fn plan_count() -> Size { Saved.state().plans.size() }
 
-pub fn all_plans() -> List<(Name, Plan)> { database.state().plans.all().to_list() }
+pub fn all_plans() -> List<(Name, Plan)> { Saved.state().plans.all().to_list() }
 
 // Saves the commit of a decided round, unless an operator's order has overtaken it, and returns
 // once it's on disk. If this fails, the commit may still have been saved, unless the failure says
 // that it had no effect.
-pub fn save(decision: Decision) {
+pub fn save(verdict: Verdict) {
   database.change(rules.no_caller(), (state, tx) => {
     // All that's added is the decided round, under its own changeover's name.
     claim identical(state.cancellations, old state.cancellations)
-    claim state.commits.differs_only_at(old state.commits, decision.name)
-    claim if (old state.commits).row(decision.name) is none {
-      is_in_force = (old state.plans).row(decision.name) == decision.plan
-        and (old state.cancellations).row(decision.name) is none
-      match state.commits.row(decision.name) {
+    claim state.commits.differs_only_at(old state.commits, verdict.name)
+    claim if (old state.commits).row(verdict.name) is none {
+      is_in_force = (old state.plans).row(verdict.name) == verdict.plan
+        and (old state.cancellations).row(verdict.name) is none
+      match state.commits.row(verdict.name) {
         some(commit) => is_in_force
-          and commit.round == decision.round
-          and (commit.check is none or commit.check?.readings == decision.readings)
+          and commit.round == verdict.round
+          and (commit.check is none or commit.check?.readings == verdict.readings)
         none => not is_in_force
       }
     }
 
-    if state.has_outcome(decision.name) or state.plans.get(decision.name) != decision.plan {
-      return
-    }
+    if state.has_outcome(verdict.name) or state.plans.get(verdict.name) != verdict.plan { return }
 
-    state.commits.insert(decision.name, commit_of(decision, tx.now))
-    state.plans.remove(decision.name)
-    tx.log_after_commit("committed {decision.name} {decision.round.id()}")
+    state.commits.insert(verdict.name, commit_of(verdict, tx.now))
+    state.plans.remove(verdict.name)
+    tx.log_after_commit("committed {verdict.name} {verdict.round.id()}")
   })
 }
 
-fn commit_of(decision: Decision, at: Moment) -> Commit {
-  claim result.fits(decision.plan)
+fn commit_of(verdict: Verdict, at: Moment) -> Commit {
+  claim result.fits(verdict.plan)
 
-  check =
-    decision.plan.map(plan => Box.of(Check { setup: plan.setup, readings: decision.readings }))
-  Commit { round: decision.round, at, check }
+  check = verdict.plan.map(plan => Box.of(Check { setup: plan.setup, readings: verdict.readings }))
+  Commit { round: verdict.round, at, check }
 }
 
 // Returns the answer to an order that changes nothing, or none if it has to be carried out.
@@ -222,7 +235,7 @@ pub fn save_order(name: Name, order: Order, has_memory: Bool) -> Answer {
 
 // Answers an order by what's on disk, once its save has failed and can no longer take effect.
 pub fn answer_from_disk(name: Name, order: Order, has_memory: Bool) -> Answer {
-  database.state().answer_to(name, order, has_memory) else :not_saved
+  Saved.state().answer_to(name, order, has_memory) else :not_saved
 }
 
 // Settles the earlier saves that ended in doubt. Changes reach the disk in order, so once this one

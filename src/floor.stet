@@ -203,11 +203,16 @@ pub fn Member.barrier(self) -> Barrier? {
 // The right to commit one round of one changeover. Only this module can make one, it can't be
 // copied, and `finish` and `reopen` use it up. Until then, its barrier stays decided.
 pub unique type Decision {
+  pub readonly verdict: Verdict,
+  pub readonly was_lost: Bool,  // An earlier task had it, and may or may not have saved the commit.
+}
+
+// What was decided, which is copied to the store's thread.
+pub type Verdict {
   pub readonly name: Name,
   pub readonly round: Round,
   pub readonly plan: Plan?,
   pub readonly readings: Readings,
-  pub readonly was_lost: Bool,  // An earlier task had it, and may or may not have saved the commit.
 }
   claim if @plan is some(plan) {
     every station: Station { plan.setup.is_met_by(station, @readings[Int(station)]) }
@@ -219,22 +224,17 @@ fn State.take_decision(edit self, holder: tasks.UnitId) -> Decision? {
 
 // This adds no row, so it works even when memory is too short for that.
 fn State.hand_decision(edit self, name: Name, holder: tasks.UnitId) -> Decision {
-  claim @barriers.get(result.name) is some(decided)
+  claim @barriers.get(result.verdict.name) is some(decided)
     and decided.phase is :decided
-    and decided.round == result.round
-    and decided.plan == result.plan
-    and decided.confirmed == result.readings
+    and decided.round == result.verdict.round
+    and decided.plan == result.verdict.plan
+    and decided.confirmed == result.verdict.readings
 
   barrier = @barriers.at(name)
   if barrier.phase is not :decided { panic("only a decided barrier has a decision") }
   previous = replace(edit @holders.at_to_edit(name), holder)
-  Decision {
-    name,
-    round: barrier.round,
-    plan: barrier.plan,
-    readings: barrier.confirmed,
-    was_lost: previous is not none,
-  }
+  verdict = Verdict { name, round: barrier.round, plan: barrier.plan, readings: barrier.confirmed }
+  Decision { verdict, was_lost: previous is not none }
 }
 
 pub fn next_decision() -> tasks.Next<Decision> {
@@ -272,7 +272,7 @@ fn find_lost_decision() -> Name? {
 
 // Forgets a barrier whose outcome is on disk, which is where its stations will then find it.
 pub fn finish(take decision: Decision) {
-  name = decision.name
+  name = decision.verdict.name
   shared_state.change(Floor, (state, tx) => {
     claim state.leaves_others_alone(old state, name)
 
@@ -283,7 +283,7 @@ pub fn finish(take decision: Decision) {
 }
 
 pub fn reopen(take decision: Decision, plan: Plan?) {
-  name = decision.name
+  name = decision.verdict.name
   now = Clock.monotonic()
   shared_state.change(Floor, (state, tx) => {
     state.holders.remove(name)

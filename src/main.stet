@@ -6,6 +6,7 @@ import semaphore { Semaphore }
 import system
 import tasks
 import server/listener
+import server/mailbox
 import server/saved_state
 import ./barrier { Timeouts }
 import ./commits { database }
@@ -13,6 +14,7 @@ import ./floor { Floor }
 import ./planner
 import ./protocol
 import ./recorder
+import ./saver
 import ./session
 import ./talk
 
@@ -23,6 +25,8 @@ claim never uses saved_state.Database.change except [
   commits.settle,
 ]
 
+claim never uses commits.save except [saver.run]
+claim never uses saver.save except [recorder.record]
 claim never uses barrier.Barrier.reopen except [floor.reopen]
 
 // Each of these has one caller, so the claims there can't be bypassed.
@@ -82,8 +86,10 @@ fn main() {
   data: Path = options.data?.path() else "data"
   timeouts = Timeouts { silence: options.silence_timeout, verify: options.verify_timeout }
   with saved_state.Store = database.open_in(data, saved_state.Options {}),
+      commits.Saved = commits.snapshot(),
+      saver.Jobs = mailbox.new(),
       Floor = floor.new(timeouts),
       talk.ListingTurn = Semaphore.new(1) {
-    database.upkeep().run(() => run_listener(options.listen, options.planned_only))
+    saver.run_beside(() => run_listener(options.listen, options.planned_only))
   }
 }

@@ -1184,14 +1184,16 @@ fn main_that_loses(order_line: Str) -> u8 {
   options = cli.read<Options>("mold-barrier")
   :order(name, order) = protocol.parse_request(order_line) else panic("not an order")
   with saved_state.Store = database.open_in("data"),
+      commits.Saved = commits.snapshot(),
+      saver.Jobs = mailbox.new(),
       Floor = floor.new(Timeouts { silence: 15s, verify: 30s }),
       talk.ListingTurn = Semaphore.new(1) {
-    database.upkeep().run(() => {
+    saver.run_beside(() => {
       _ = tasks.all(
         () => run_listener(options.listen, options.planned_only),
         () => {
           _ = tasks.sleep(5s)
-          _ = commits.save_order(name, order, true) catch _ { panic("it wasn't saved") }
+          _ = saver.save_order(name, order, true) catch _ { panic("it wasn't saved") }
         },
       )
     })

@@ -9,6 +9,7 @@ import ./changeover { Name }
 import ./commits { Answer, Order }
 import ./floor
 import ./recorder
+import ./saver
 
 pub fn carry_out(name: Name, order: Order) -> Answer {
   // A barrier is forgotten, or given a plan, only by what's on disk for its own changeover.
@@ -33,17 +34,17 @@ pub fn carry_out(name: Name, order: Order) -> Answer {
 fn save(name: Name, order: Order) -> Answer {
   // The answer is the store's own, or else what's on disk once the save can't still take effect.
   claim if succeeds {
-    (last commits.save_order(name, order, _) returned result)
+    (last saver.save_order(name, order, _) returned result)
       or (last commits.answer_from_disk(name, order, _) returned result)
   }
 
   claim before commits.answer_from_disk(_, _, _) {
-    commits.settle returned _
-      or any commits.save_order(_, _, _) failed error.Error(e) { e.had_no_effect() }
+    saver.settle returned _
+      or any saver.save_order(_, _, _) failed error.Error(e) { e.had_no_effect() }
   }
 
   has_memory = config.has_memory_for_growth()
-  commits.save_order(name, order, has_memory) catch e {
+  saver.save_order(name, order, has_memory) catch e {
     Log.line("can't save an order for {name}: {e}")
     if not e.had_no_effect() and not recorder.wait_until_settled() {
       fail listener.EndReason.draining

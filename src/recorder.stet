@@ -4,6 +4,7 @@ import error
 import tasks
 import ./commits
 import ./floor { Decision }
+import ./saver
 
 // Without this pause, stations that answer at once would spin through rounds on a full disk.
 const pause_after_failure = 1s
@@ -16,25 +17,25 @@ pub fn run() {
 }
 
 fn record(take decision: Decision) {
-  spec name = (old decision).name
+  spec name = (old decision).verdict.name
 
   // The stations start over only if the commit isn't on disk, and no save can still put it there.
   claim before floor.reopen(_, _) {
     (last commits.find(name) returned none)
-      and (commits.save returned _
-        or commits.settle returned _
-        or any commits.save(_) failed error.Error(e) { e.had_no_effect() })
+      and (saver.save returned _
+        or saver.settle returned _
+        or any saver.save(_) failed error.Error(e) { e.had_no_effect() })
   }
 
   // That goes by the latest facts: it saves once, then settles, and only then looks.
-  claim before commits.save(_) {
-    commits.save never called and commits.settle never called and commits.find never called
+  claim before saver.save(_) {
+    saver.save never called and saver.settle never called and commits.find never called
   }
 
   // A lost decision isn't saved again. If that failed, it would say nothing of the first try.
-  claim before commits.save(_) { not (old decision).was_lost }
+  claim before saver.save(_) { not (old decision).was_lost }
 
-  claim before commits.settle() { commits.find never called }
+  claim before saver.settle() { commits.find never called }
 
   // A barrier is forgotten only once its outcome is on disk.
   claim before floor.finish(_) { last commits.find(name) returned some(_) }
@@ -44,8 +45,8 @@ fn record(take decision: Decision) {
     // Whatever stopped the last task would probably stop this one too.
     if tasks.sleep(pause_after_failure) is not :woke { return }
   } else {
-    commits.save(decision) catch e {
-      Log.line("can't save the commit of {decision.name}: {e}")
+    saver.save(decision) catch e {
+      Log.line("can't save the commit of {decision.verdict.name}: {e}")
       if tasks.sleep(pause_after_failure) is not :woke { return }
       is_in_doubt = not e.had_no_effect()
     }
@@ -54,8 +55,9 @@ fn record(take decision: Decision) {
   // While the commit may be on disk, the stations can be told neither to resume nor to start over.
   if is_in_doubt and not wait_until_settled() { return }
 
-  if commits.find(decision.name) is none {
-    floor.reopen(decision, commits.find_plan(decision.name))
+  plan = commits.find_plan(decision.verdict.name)
+  if commits.find(decision.verdict.name) is none {
+    floor.reopen(decision, plan)
   } else {
     floor.finish(decision)
   }
@@ -64,7 +66,7 @@ fn record(take decision: Decision) {
 // Returns false if the server is stopping. Its next run then goes by what it finds on disk.
 pub fn wait_until_settled() -> Bool {
   loop {
-    commits.settle() catch _ {
+    saver.settle() catch _ {
       if tasks.sleep(pause_after_failure) is not :woke { return false }
       continue
     }

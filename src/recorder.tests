@@ -3,15 +3,18 @@
 import runtime
 import sim
 import system { FakeDisk }
+import server/mailbox
 import server/saved_state
 import ./barrier { Message, Station, Timeouts }
 import ./changeover { Name, Round }
-import ./commits { Commit, database }
+import ./commits { Commit, Order, database }
 import ./floor { Floor, Member }
 import ./plan { Heat, Readings, Setup }
 
 with Fs, Disk, FileInfo, FileControl = FakeDisk.new()
 with saved_state.Store = database.open_in("data")
+with commits.Saved = commits.snapshot()
+with saver.Jobs = mailbox.new()
 with Floor = floor.new(Timeouts { silence: 1h, verify: 1h })
 
 fn join_all(name: Name) -> List<Member> {
@@ -45,7 +48,9 @@ fn lose_decision() {
   }) catch tasks.StopReport(_) {}
 }
 
-fn run_for_a_while() { _ = tasks.within(5s, run) }
+fn run_with_saver() { _ = tasks.all(run, saver.run) }
+
+fn run_for_a_while() { _ = tasks.within(5s, run_with_saver) }
 
 test "a changeover is verified again if the task that was to save it is stopped" {
   sim.allow_panics(1)
@@ -56,9 +61,9 @@ test "a changeover is verified again if the task that was to save it is stopped"
   expect floor.find("m1")?.phase == :gathering
 }
 
-// Runs the recorder for this long, and then stops it and all its tasks.
-fn run_until_stopped(time: Duration) {
-  _ = tasks.isolated(() => tasks.all(run, () => {
+// Runs the work for this long, and then stops it and all its tasks.
+fn run_until_stopped(time: Duration, work: concurrent fn()) {
+  _ = tasks.isolated(() => tasks.all(work, () => {
     _ = tasks.sleep(time)
     panic("out of memory")
   })) catch tasks.StopReport(_) {}
@@ -70,8 +75,8 @@ test "wherever the recorder is stopped, a decided round is either committed or v
   members = join_all("m1")
   var round = decide(members)
   Disk.failing_syncs = each(0, 1)
-  run_until_stopped(1ms * each(0..12))
-  run_until_stopped(each(0s, 1s, 2s) + each(1ms, 3ms, 5ms))
+  run_until_stopped(1ms * each(0..12), run_with_saver)
+  run_until_stopped(each(0s, 1s, 2s) + each(1ms, 3ms, 5ms), run_with_saver)
   run_for_a_while()
   if commits.find("m1") is none {
     expect floor.find("m1")?.phase == :gathering
@@ -81,6 +86,28 @@ test "wherever the recorder is stopped, a decided round is either committed or v
 
   // Either way there's one outcome, and no save that was cut short changes it later.
   expect find_commit("m1")?.round == round and floor.find("m1") is none
+}
+
+test "a save that outlives the task that asked for it is over before the round is given up" {
+  sim.allow_panics(1)
+  members = join_all("m1")
+  round = decide(members)
+  Disk.failing_syncs = each(0, 1)
+  (stop_time, store_delay) = (1ms * each(0..12), each(0s, 3s))
+  tasks.cancel_when(
+    () => {
+      run_until_stopped(stop_time, run)
+      _ = tasks.within(10s, run)
+    },
+    () => {
+      _ = tasks.sleep(store_delay)
+      saver.run()
+    },
+  )
+  match floor.find("m1") {
+    some(barrier) => expect barrier.phase is :gathering and commits.find("m1") is none
+    none => expect find_commit("m1")?.round == round
+  }
 }
 
 test "a decision isn't left waiting for memory, whether or not it was lost" {
@@ -95,7 +122,11 @@ test "a decision isn't left waiting for memory, whether or not it was lost" {
 
 const setup = Setup { machine: "p7", mold: "M-88", resin: "PP", heat: Heat { low: 225, high: 235 } }
 
-fn save_plan(planned: Setup) { expect commits.save_order("m1", :plan(planned), true) == :ok }
+fn save_order(order: Order) {
+  expect tasks.cancel_when(() => saver.save_order("m1", order, true), saver.run) == :ok
+}
+
+fn save_plan(planned: Setup) { save_order(:plan(planned)) }
 
 test "a commit keeps its plan and readings, and closes the plan" {
   save_plan(setup)
@@ -125,7 +156,7 @@ test "a decided round doesn't commit if a cancellation has overtaken it, even on
   members = join_all("m1")
   _ = decide(members)
   if not is_planned { save_plan(setup) }
-  expect commits.save_order("m1", :cancel, true) == :ok
+  save_order(:cancel)
   floor.cancel("m1")
   run_for_a_while()
   expect commits.find("m1") is some(:cancelled(_)) and floor.find("m1") is none

@@ -10,12 +10,12 @@ import shared_state
 import system
 import server/config
 import server/listener
-import server/saved_state
 import ./barrier { Station }
 import ./changeover { Name }
 import ./commits
 import ./floor { Member }
 import ./protocol
+import ./saver
 
 pub fn serve_station(
   edit connection: listener.Connection,
@@ -54,6 +54,11 @@ pub fn serve_station(
       and (last commits.find_plan(name) returned none)
   }
 
+  // An outcome that's saved between the two lookups can't hide behind the plan that it closed.
+  claim before refuse_unplanned(_, _, _) {
+    after commits.find_plan(_) returned _ { commits.find(name) returned none }
+  }
+
   // A refused JOIN changes no barrier and saves nothing.
   claim refuse_unplanned never called
     or (floor.join never called and floor.replan never called and floor.apply_timeouts never called)
@@ -61,7 +66,7 @@ pub fn serve_station(
     refuse_unplanned never called or shared_state.change never called
   }
 
-  claim never uses saved_state.Database.change
+  claim never uses saver.Jobs
 
   // It's asked, or counts as caught up, only if the system has just said that nothing is waiting.
   claim before Member.ask(_, _) { last Net.peek returned :quiet }
@@ -69,13 +74,13 @@ pub fn serve_station(
 
   timeouts = floor.timeouts()
 
-  // Nothing waits between this and the join, so a finished changeover never gets a new barrier.
+  // Nothing waits between these and the join, so a barrier that was cleared away doesn't come back.
+  open_plan = commits.find_plan(name)
   if commits.find(name) is some(outcome) {
     return connection.send(protocol.welcome(timeouts) + protocol.announcement(outcome))
   }
 
   // A plan stays open until its changeover has an outcome, so this needn't be checked again.
-  open_plan = commits.find_plan(name)
   if is_planned_only and open_plan is none {
     return refuse_unplanned(edit connection, name, station)
   }

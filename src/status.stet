@@ -26,12 +26,13 @@ pub fn of_all() -> Text {
 }
 
 pub fn of_one(name: Name) -> Text {
+  plan = commits.find_plan(name)
   description = if commits.find(name) is some(outcome) {
     describe_outcome(outcome)
   } else if floor.find(name) is some(barrier) {
     describe(barrier, Clock.monotonic())
   } else {
-    describe_idle(commits.find_plan(name))
+    describe_idle(plan)
   }
 
   "OK 1\n{name} {description}\n"
