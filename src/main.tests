@@ -709,6 +709,15 @@ test "a station that reconnects is let in when memory is full, and its old CONFI
   })
 }
 
+test "stations that confirm in time commit, though memory has run short since they joined" {
+  with_server(() => {
+    round = join_all("m1")
+    all_but_one_confirm("m1", round)
+    runtime.simulate_memory_shortage(true)
+    _ = last_confirm("m1", round)
+  })
+}
+
 // ## The operator's view
 
 test "a changeover that nobody has joined, or that everyone has left, is idle" {
