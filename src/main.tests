@@ -1455,6 +1455,7 @@ type Step =
   | minute_passes
   | minute_passes_with_pings
   | server_restarts(Ending)
+  | memory_changes          // It becomes full, or has room again.
   | option_changes(Ending)  // It restarts with --planned-only if that was off, or else without.
 
 // Steps are taken in the first 15 seconds of a minute. So silences run out in the next 15 and
@@ -1489,6 +1490,7 @@ data Model {
   recipe: Recipe? = none,
   is_cancelled: Bool = false,
   is_planned_only: Bool = false,
+  is_memory_full: Bool = false,
 }
 
 fn Model.link(edit self, connection: Str) -> edit Link { @links.get_or_insert(connection, Link {}) }
@@ -1566,6 +1568,8 @@ fn Model.plan(edit self, recipe: Recipe, other: Model) {
       and other.recipe?.is_on_spare == true
       and other.announcement is none {
     expect reply == "ERR busy {other.name}\n"
+  } else if @is_memory_full and @recipe != recipe {
+    expect reply == "ERR full\n"
   } else {
     expect reply == "OK\n"
     if @recipe == recipe { return }
@@ -1604,6 +1608,11 @@ fn Model.connect(edit self, place: Place) {
   if @needs_plan() {
     @holders[place] = holder
     return @dismiss(place, "BYE unplanned\n")
+  }
+
+  if @is_memory_full and @announcement is none and not @holders.has(place) {
+    @holders[place] = holder
+    return @dismiss(place, "BYE full\n")
   }
 
   @link(connection).owed.add(model_welcome)
@@ -1799,6 +1808,10 @@ fn Factory.take_step_now(edit self, step: Step) {
       @pass_minute()
     }
     :server_restarts(ending) => @restart_server(ending)
+    :memory_changes => {
+      for edit model in @models { model.is_memory_full = not model.is_memory_full }
+      runtime.simulate_memory_shortage(@models[0].is_memory_full)
+    }
     :option_changes(ending) => {
       for edit model in @models { model.is_planned_only = not model.is_planned_only }
       @restart_server(ending)
@@ -1818,6 +1831,15 @@ fn follow_model(steps: [Step]) {
     var factory = Factory { models, minute_began: Clock.monotonic() }
     for machine in Machine.all { factory.take_step(:act(machine, :everyone_connects)) }
     for step in steps { factory.take_step(step) }
+
+    // A machine whose stations have all been let in commits, even with memory full.
+    if factory.models[0].is_memory_full {
+      for machine in Machine.all {
+        factory.take_step(:act_while_verifying(machine, :everyone_confirms))
+      }
+
+      factory.take_step(:memory_changes)
+    }
 
     // Whatever went before, each changeover that wasn't cancelled can still commit.
     for machine in Machine.all {
@@ -1842,6 +1864,12 @@ test "two planned machines follow the model" (steps: List<Step>) {
 test "two machines follow the model under --planned-only" (steps: List<Step>) {
   set_time_limit(120s)
   opening: List<Step> = [:option_changes(:kill), :plan(:m1, :usual)]
+  follow_model(opening + steps)
+}
+
+test "two machines that were let in follow the model once memory is full" (steps: List<Step>) {
+  set_time_limit(120s)
+  opening: List<Step> = [:plan(:m1, :usual), :memory_changes]
   follow_model(opening + steps)
 }
 
