@@ -1,6 +1,9 @@
 // The factory floor: the barrier of every changeover that's under way. None of it is saved, since
 // a restart of the server disconnects every station, which throws out their answers anyway.
-import shared_state { Queue, SharedState, Table, Tx, Visitor }
+//
+// It isn't a `shared_state`, which refuses changes once memory is short, and a barrier has to hear
+// of every event. A panic in one of State's methods would end the process, so they only keep what
+// has been worked out on a copy.
 import tasks
 import ./barrier { Barrier, Message, Reply, SessionId, Station, Timeouts }
 import ./changeover { Name, Round, Series }
@@ -11,51 +14,70 @@ const barrier_changed = tasks.Notify.new()
 const round_decided = tasks.Notify.new()
 const lost_decision_interval = 1s  // How often to look for one.
 
-pub shared port Floor = SharedState<State>
+pub shared port Floor = State {
+  get_timeouts,
+  get,
+  has,
+  names,
+  size,
+  next_session,
+  put,
+  remove,
+  take_decided,
+  take_lost,
+}
 
 pub type State {
   timeouts: Timeouts,
-  barriers: Table<Name, Barrier> = Table(),
-  to_save: Queue<Name> = Queue(),  // The barriers that are decided, until the recorder takes them.
-  // For each decided barrier, the task that took its Decision, if one has.
-  holders: Table<Name, tasks.UnitId?> = Table(),
-  session_count: Int = 0,
+  barriers: Map<Name, Barrier> = Map(),
+  to_save: Deque<Name> = Deque(),  // The barriers that are decided, until the recorder takes them.
+  holders: Map<Name, tasks.UnitId> = Map(),  // The task that has each of the others' Decision.
+  put_count: Int = 0,
 }
 
-fn State.visit_tables(edit self, edit visitor: Visitor) {
-  @barriers.visit(edit visitor)
-  @to_save.visit(edit visitor)
-  @holders.visit(edit visitor)
-}
+pub fn new(timeouts: Timeouts) -> State { State { timeouts } }
 
-pub fn new(timeouts: Timeouts) -> SharedState<State> {
-  shared_state.new(State { timeouts }, State.visit_tables)
-}
+fn State.get_timeouts(self) -> Timeouts { @timeouts }
 
-pub fn timeouts() -> Timeouts { shared_state.read(Floor, state => state.timeouts) }
+fn State.get(self, name: Name) -> Barrier? { copy @barriers.get(name) }
 
-// Every change to a barrier goes through here. Returns none if the changeover has no barrier.
-fn State.update<R: Owned>(edit self, edit tx: Tx, name: Name, change: fn(edit Barrier) -> R) -> R? {
+fn State.has(self, name: Name) -> Bool { @barriers.has(name) }
+
+fn State.names(self) -> List<Name> { @barriers.keys() }
+
+fn State.size(self) -> Size { @barriers.size }
+
+// Each JOIN ends in a `put`, so no two get the same id.
+fn State.next_session(self) -> SessionId { SessionId(@put_count) }
+
+// Every change to a barrier ends here.
+fn State.put(edit self, name: Name, take barrier: Barrier) {
   claim @leaves_others_alone(old self, name)
 
-  edit barrier = @barriers.get_to_edit(name) else return none
-  before = copy barrier
-  outcome = change(edit barrier)
+  @put_count += 1
+  if @barriers.get(name) is some(before) {
+    if barrier.round != before.round and barrier.last_restart is some(restart) {
+      culprits = protocol.culprits(restart)
+      Log.line("restarted {name} {before.round.id()}: {restart.cause.name} {culprits}")
+    }
 
-  if barrier.round != before.round and barrier.last_restart is some(restart) {
-    culprits = protocol.culprits(restart)
-    tx.log_after_commit("restarted {name} {before.round.id()}: {restart.cause.name} {culprits}")
+    if before.phase is not :decided and barrier.phase is :decided {
+      @to_save.push_back(name)
+      round_decided.wake_all()
+    }
   }
 
-  if before.phase is not :decided and barrier.phase is :decided {
-    @to_save.push_back(name)
-    @holders.put(name, none)
-    tx.wake_all(round_decided)
-  }
+  if barrier.phase is not :decided { @holders.swap_remove(name) }
+  if barrier.is_abandoned() { @barriers.swap_remove(name) } else { @barriers[name] = barrier }
+  changes_to(name).wake_all()
+}
 
-  if barrier.is_abandoned() { @barriers.remove(name) }
-  tx.wake_all(changes_to(name))
-  outcome
+fn State.remove(edit self, name: Name) {
+  claim @leaves_others_alone(old self, name)
+
+  @holders.swap_remove(name)
+  @barriers.swap_remove(name)
+  changes_to(name).wake_all()
 }
 
 // Every changeover but this one has the barrier that it had before.
@@ -65,50 +87,47 @@ spec fn State.leaves_others_alone(self, before: State, name: Name) -> Bool {
   }
 }
 
+// Returns none if the changeover has no barrier.
+fn update<R: Owned>(name: Name, change: pure fn(edit Barrier) -> R) -> R? {
+  claim before Floor.put(changed, _) { changed == name and last Floor.get(name) returned some(_) }
+
+  var barrier = try find(name)
+  outcome = change(edit barrier)
+  Floor.put(name, barrier)
+  outcome
+}
+
+pub fn timeouts() -> Timeouts { Floor.get_timeouts() }
+
 // This is woken whenever the changeover's barrier may have changed.
 pub fn changes_to(name: Name) -> tasks.Notify { barrier_changed.derive_from_text(name) }
 
-pub fn find(name: Name) -> Barrier? {
-  shared_state.read(Floor, state => copy state.barriers.get(name))
-}
+pub fn find(name: Name) -> Barrier? { Floor.get(name) }
 
-pub fn has_barrier(name: Name) -> Bool {
-  shared_state.read(Floor, state => state.barriers.has(name))
-}
+pub fn has_barrier(name: Name) -> Bool { Floor.has(name) }
 
-pub fn barrier_count() -> Size { shared_state.read(Floor, state => state.barriers.size()) }
+pub fn barrier_count() -> Size { Floor.size() }
 
 pub fn all_barriers() -> List<(Name, Barrier)> {
-  shared_state.read(
-    Floor,
-    state => state.barriers.keys().map(name => (copy name, copy state.barriers.at(name))),
-  )
+  Floor.names().map(name => (copy name, find(name) else panic("it was just listed")))
 }
 
 pub fn apply_timeouts(name: Name, now: MonotonicTime) {
-  _ = shared_state.change(
-    Floor,
-    (state, tx) => state.update(edit tx, name, barrier => barrier.apply_timeouts(now)),
-  )
+  _ = update(name, barrier => barrier.apply_timeouts(now))
 }
 
 pub fn replan(name: Name, plan: Plan) {
   now = Clock.monotonic()
-  _ = shared_state.change(
-    Floor,
-    (state, tx) => state.update(edit tx, name, barrier => barrier.replan(plan, now)),
-  )
+  _ = update(name, barrier => barrier.replan(plan, now))
 }
 
 // Forgets a barrier whose cancellation is on disk, which is where its stations will then find it.
 // One that's decided is left for `finish`.
 pub fn cancel(name: Name) {
-  shared_state.change(Floor, (state, tx) => {
-    claim state.leaves_others_alone(old state, name)
+  claim before Floor.remove(removed) { removed == name }
 
-    if state.barriers.get(name)?.phase != :decided { state.barriers.remove(name) }
-    tx.wake_all(changes_to(name))
-  })
+  if find(name)?.phase != :decided { Floor.remove(name) }
+  changes_to(name).wake_all()
 }
 
 // ## Stations
@@ -123,19 +142,12 @@ pub unique type Member {
 
 // The plan is for a new barrier. One that exists gets its plans from `replan` and `reopen`.
 pub fn join(name: Name, station: Station, plan: Plan?, now: MonotonicTime) -> Member {
-  session = shared_state.change(Floor, (state, tx) => {
-    claim state.leaves_others_alone(old state, name)
+  claim before Floor.put(changed, _) { changed == name }
 
-    if not state.barriers.has(name) {
-      state.barriers.put(name, Barrier(random_series(), state.timeouts, plan, now))
-    }
-
-    state.session_count += 1
-    id = SessionId(state.session_count)
-    _ = state.update(edit tx, name, barrier => barrier.join(station, id, now))
-    id
-  })
-
+  var barrier = find(name) else Barrier(random_series(), timeouts(), plan, now)
+  session = Floor.next_session()
+  barrier.join(station, session, now)
+  Floor.put(name, barrier)
   Member { name, station, session }
 }
 
@@ -146,22 +158,11 @@ fn random_series() -> Series {
 
 fn leave(name: Name, station: Station, session: SessionId) {
   now = Clock.monotonic()
-  _ = shared_state.change(
-    Floor,
-    (state, tx) => state.update(edit tx, name, barrier => barrier.leave(station, session, now)),
-  )
+  _ = update(name, barrier => barrier.leave(station, session, now))
 }
 
 pub fn Member.say(self, message: Message, now: MonotonicTime) -> Reply {
-  reply = shared_state.change(
-    Floor,
-    (state, tx) => state.update(
-      edit tx,
-      @name,
-      barrier => barrier.hear(@station, @session, message, now),
-    ),
-  )
-  reply else :unseated
+  update(@name, barrier => barrier.hear(@station, @session, message, now)) else :unseated
 }
 
 // Whether the station is due to be told to verify, once its unread input has been heard.
@@ -170,10 +171,7 @@ pub fn Member.must_be_asked(self, barrier: Barrier) -> Bool {
 }
 
 pub fn Member.ask(self, now: MonotonicTime) {
-  _ = shared_state.change(
-    Floor,
-    (state, tx) => state.update(edit tx, @name, barrier => barrier.ask(@station, @session, now)),
-  )
+  _ = update(@name, barrier => barrier.ask(@station, @session, now))
 }
 
 // Whether the round can't be decided until this connection's unread input has been heard.
@@ -182,14 +180,7 @@ pub fn Member.must_catch_up(self, barrier: Barrier) -> Bool {
 }
 
 pub fn Member.catch_up(self, now: MonotonicTime) {
-  _ = shared_state.change(
-    Floor,
-    (state, tx) => state.update(
-      edit tx,
-      @name,
-      barrier => barrier.catch_up(@station, @session, now),
-    ),
-  )
+  _ = update(@name, barrier => barrier.catch_up(@station, @session, now))
 }
 
 // Returns the changeover's barrier, unless this connection has lost its seat there.
@@ -218,75 +209,66 @@ pub type Verdict {
     every station: Station { plan.setup.is_met_by(station, @readings[Int(station)]) }
   }
 
-fn State.take_decision(edit self, holder: tasks.UnitId) -> Decision? {
-  @hand_decision(try @to_save.pop_front(), holder)
+fn State.take_decided(edit self, holder: tasks.UnitId) -> Name? {
+  claim identical(@barriers, old @barriers)
+
+  name = try @to_save.pop_front()
+  @holders[name] = holder
+  name
 }
 
-// This adds no row, so it works even when memory is too short for that.
-fn State.hand_decision(edit self, name: Name, holder: tasks.UnitId) -> Decision {
-  claim @barriers.get(result.verdict.name) is some(decided)
-    and decided.phase is :decided
-    and decided.round == result.verdict.round
-    and decided.plan == result.verdict.plan
-    and decided.confirmed == result.verdict.readings
+// When memory is short, the runtime may stop a task at any point, and its cleanups too, so this
+// looks for what it leaves behind.
+fn State.take_lost(edit self, holder: tasks.UnitId) -> Name? {
+  claim identical(@barriers, old @barriers)
 
-  barrier = @barriers.at(name)
-  if barrier.phase is not :decided { panic("only a decided barrier has a decision") }
-  previous = replace(edit @holders.at_to_edit(name), holder)
-  verdict = Verdict { name, round: barrier.round, plan: barrier.plan, readings: barrier.confirmed }
-  Decision { verdict, was_lost: previous is not none }
-}
-
-pub fn next_decision() -> tasks.Next<Decision> {
-  holder = tasks.current_unit()
-  round_decided.wait_for_item(
-    () => shared_state.change(Floor, (state, _) => state.take_decision(holder))
-  )
-}
-
-// Waits for a decision whose task has ended without using it up. When memory is short, the runtime
-// may stop a task at any point, and its cleanups too, so this looks for what it leaves behind.
-pub fn next_lost_decision() -> tasks.Next<Decision> {
-  holder = tasks.current_unit()
-  loop {
-    if find_lost_decision() is some(name) {
-      return :ok(shared_state.change(Floor, (state, _) => state.hand_decision(name, holder)))
+  for name, edit task in @holders {
+    if task.has_ended() {
+      task = holder
+      return name
     }
-
-    if tasks.sleep(lost_decision_interval) is not :woke { return :done }
-  }
-}
-
-fn find_lost_decision() -> Name? {
-  holders = shared_state.read(
-    Floor,
-    state => state.holders.keys().map(name => (copy name, copy state.holders.at(name))),
-  )
-
-  for (name, holder) in holders {
-    if holder is some(task) and task.has_ended() { return name }
   }
 
   none
 }
 
+fn decision_of(name: Name, was_lost: Bool) -> Decision {
+  claim last find(result.verdict.name) returned some(decided)
+    and decided.phase is :decided
+    and decided.round == result.verdict.round
+    and decided.plan == result.verdict.plan
+    and decided.confirmed == result.verdict.readings
+
+  barrier = find(name) else panic("a barrier stays until its decision is used up")
+  if barrier.phase is not :decided { panic("only a decided barrier has a decision") }
+  verdict = Verdict { name, round: barrier.round, plan: barrier.plan, readings: barrier.confirmed }
+  Decision { verdict, was_lost }
+}
+
+pub fn next_decision() -> tasks.Next<Decision> {
+  holder = tasks.current_unit()
+  round_decided.wait_for_item(
+    () => Floor.take_decided(holder).map(name => decision_of(name, was_lost: false))
+  )
+}
+
+// Waits for a decision whose task has ended without using it up.
+pub fn next_lost_decision() -> tasks.Next<Decision> {
+  holder = tasks.current_unit()
+  loop {
+    if Floor.take_lost(holder) is some(name) { return :ok(decision_of(name, was_lost: true)) }
+    if tasks.sleep(lost_decision_interval) is not :woke { return :done }
+  }
+}
+
 // Forgets a barrier whose outcome is on disk, which is where its stations will then find it.
 pub fn finish(take decision: Decision) {
-  name = decision.verdict.name
-  shared_state.change(Floor, (state, tx) => {
-    claim state.leaves_others_alone(old state, name)
+  claim before Floor.remove(removed) { removed == (old decision).verdict.name }
 
-    state.holders.remove(name)
-    state.barriers.remove(name)
-    tx.wake_all(changes_to(name))
-  })
+  Floor.remove(decision.verdict.name)
 }
 
 pub fn reopen(take decision: Decision, plan: Plan?) {
-  name = decision.verdict.name
   now = Clock.monotonic()
-  shared_state.change(Floor, (state, tx) => {
-    state.holders.remove(name)
-    _ = state.update(edit tx, name, barrier => barrier.reopen(plan, now))
-  })
+  _ = update(decision.verdict.name, barrier => barrier.reopen(plan, now))
 }

@@ -34,6 +34,8 @@ claim never uses barrier.Barrier.ask except [floor.Member.ask]
 claim never uses floor.Member.ask except [session.serve_station]
 claim never uses barrier.Barrier.catch_up except [floor.Member.catch_up]
 claim never uses floor.Member.catch_up except [session.serve_station]
+claim never uses Floor.put except [floor.update, floor.join]
+claim never uses Floor.remove except [floor.finish, floor.cancel]
 claim never uses floor.join except [session.serve_station]
 claim never uses protocol.announcement except [session.serve_station]
 claim never uses floor.reopen except [recorder.record]

@@ -6,14 +6,13 @@
 // Each of a barrier's sessions wakes at its deadlines, so one that's stuck in a write can't keep
 // the others waiting.
 import net
-import shared_state
 import system
 import server/config
 import server/listener
 import ./barrier { Station }
 import ./changeover { Name }
 import ./commits
-import ./floor { Member }
+import ./floor { Floor, Member }
 import ./protocol
 import ./saver
 
@@ -63,7 +62,7 @@ pub fn serve_station(
   claim refuse_unplanned never called
     or (floor.join never called and floor.replan never called and floor.apply_timeouts never called)
   claim if succeeds {
-    refuse_unplanned never called or shared_state.change never called
+    refuse_unplanned never called or (Floor.put never called and Floor.remove never called)
   }
 
   claim never uses saver.Jobs
