@@ -32,6 +32,8 @@
 13. Once the server has read a station's new JOIN, no undecided round commits on what that station
     said before, however full memory is.
 14. No save holds up a station's replies, or the status on another connection.
+15. A station that was let in, and answers in time, is never cut off because other machines are
+    committing.
 
 ## Other rules
 - A round is decided when the server has accepted the third confirmation, and then found nothing
@@ -63,6 +65,8 @@
 - A station that reads slowly is sent only the latest ROUND, and one that stops reading goes silent.
 - While a commit is being saved, a station that joins gets no notice until the outcome is known. If
   the disk can't say whether it was saved, nobody is told anything until it can.
+- Orders and commits are saved in the order that they come, and at most one for each 2 MB of the
+  memory limit is under way. So with little memory and a slow disk, a commit may wait long behind others.
 - A save that's cut short for lack of memory isn't tried again. If it didn't reach the disk, the
   round restarts with `not_saved`.
 - A changeover that has no connected station, no plan and no outcome is forgotten, and leaves the
@@ -75,6 +79,9 @@
 - Commits and cancellations are kept forever, at about 250 bytes of memory each, and more with a
   plan. Once memory is 70% full, a JOIN gets `BYE full`, unless it takes the place of a connected
   station, its changeover has an outcome or it's due `BYE unplanned`. A CANCEL still works then.
+- Limit: connections are taken even when memory is full, and a crowd of them can fill it further.
+  From 77% a commit with no plan gets `not_saved`, and from 80% any does. At about 94% the runtime
+  resets connections as it has to. That memory may not come back until the server restarts.
 - Limit: VERIFY carries only the round's id. So a CONFIRM that a faulty station sends unasked counts
   if it crosses VERIFY on the wire.
 - Limit: if a station dies just after a line that the server is slow to read, its CONFIRM may count

@@ -130,7 +130,7 @@ pub fn all_plans() -> List<(Name, Plan)> { Saved.state().plans.all().to_list() }
 // Saves the commit of a decided round, unless an operator's order has overtaken it, and returns
 // once it's on disk. If this fails, the commit may still have been saved, unless the failure says
 // that it had no effect.
-pub fn save(verdict: Verdict) {
+pub fn save(verdict: Verdict, may_use_reserve: Bool) {
   database.change(rules.no_caller(), (state, tx) => {
     // All that's added is the decided round, under its own changeover's name.
     claim identical(state.cancellations, old state.cancellations)
@@ -148,6 +148,7 @@ pub fn save(verdict: Verdict) {
 
     if state.has_outcome(verdict.name) or state.plans.get(verdict.name) != verdict.plan { return }
 
+    if may_use_reserve { tx.allow_when_full() }
     state.commits.insert(verdict.name, commit_of(verdict, tx.now))
     state.plans.remove(verdict.name)
     tx.log_after_commit("committed {verdict.name} {verdict.round.id()}")

@@ -142,7 +142,9 @@ pub unique type Member {
 
 // The plan is for a new barrier. One that exists gets its plans from `replan` and `reopen`.
 pub fn join(name: Name, station: Station, plan: Plan?, now: MonotonicTime) -> Member {
-  claim before Floor.put(changed, _) { changed == name }
+  claim if succeeds {
+    every Floor.put(changed, _) returned _ { changed == name }
+  }
 
   var barrier = find(name) else Barrier(random_series(), timeouts(), plan, now)
   session = Floor.next_session()

@@ -711,10 +711,27 @@ test "a station that reconnects is let in when memory is full, and its old CONFI
 
 test "stations that confirm in time commit, though memory has run short since they joined" {
   with_server(() => {
-    round = join_all("m1")
-    all_but_one_confirm("m1", round)
+    round = nearly_confirm_job()
     runtime.simulate_memory_shortage(true)
-    _ = last_confirm("m1", round)
+    _ = last_confirm(job, round, " 230")
+  })
+}
+
+// A simulated shortage is 79% of the limit, where the store takes a commit only in place of a plan.
+test "stations keep their places even if memory is too short for the store to take their commit" {
+  with_server(() => {
+    first = join_all("m1")
+    all_but_one_confirm("m1", first)
+    runtime.simulate_memory_shortage(true)
+    expect send("m1 temperature", "CONFIRM {first}") == "OK\n"
+    wait(2s)
+    for station in stations {
+      expect receive("m1 {station}") == "ROUND {after(first)} not_saved tool,material,temperature\n"
+    }
+
+    runtime.simulate_memory_shortage(false)
+    all_but_one_confirm("m1", after(first))
+    _ = last_confirm("m1", after(first))
   })
 }
 
@@ -1670,7 +1687,10 @@ fn Model.act(edit self, action: Action) {
     :confirm(place) => if @holders.has(place) {
       @answer(place, :confirm, @fitting(place), if @ready.size == 3 { "OK" } else { "ERR early" })
       if @ready.size == 3 { @confirmed.add(place) }
-      if @confirmed.size == 3 { @finish("COMMITTED {@round}") }
+      if @confirmed.size < 3 { return }
+      if not @is_memory_full or @recipe is not none { return @finish("COMMITTED {@round}") }
+      wait(1100ms)  // Memory is so short that the store takes a commit only in place of a plan.
+      @start_over("not_saved", stations.join(","))
     }
     :ping(place) => @say(place, "PING", "OK")
     :replay(place) => for word in ["READY", "CONFIRM"] {
@@ -1832,7 +1852,7 @@ fn follow_model(steps: [Step]) {
     for machine in Machine.all { factory.take_step(:act(machine, :everyone_connects)) }
     for step in steps { factory.take_step(step) }
 
-    // A machine whose stations have all been let in commits, even with memory full.
+    // Stations that have been let in are heard to the end of a round, even with memory full.
     if factory.models[0].is_memory_full {
       for machine in Machine.all {
         factory.take_step(:act_while_verifying(machine, :everyone_confirms))

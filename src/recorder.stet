@@ -11,8 +11,16 @@ const pause_after_failure = 1s
 
 pub fn run() {
   _ = tasks.all(
-    () => tasks.workers(floor.next_decision, decision => record(decision)),
-    () => tasks.workers(floor.next_lost_decision, decision => record(decision)),
+    () => tasks.workers(
+      max_tasks: saver.max_saves(),
+      floor.next_decision,
+      decision => record(decision),
+    ),
+    () => tasks.workers(
+      max_tasks: saver.max_saves(),
+      floor.next_lost_decision,
+      decision => record(decision),
+    ),
   )
 }
 

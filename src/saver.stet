@@ -2,7 +2,9 @@
 // on its caller's thread, as when it rewrites its files, so the listener's thread never calls it.
 import cores
 import error
+import runtime
 import tasks
+import server/config
 import server/mailbox
 import ./changeover { Name }
 import ./commits { Answer, Order, Saved, database }
@@ -10,10 +12,19 @@ import ./floor { Decision, Verdict }
 
 const save_ended = tasks.Notify.new()
 
+// Saves that are under way together share a sync, but each holds some 50 KB until it ends. So there
+// may be one for each of these in the memory limit, and the rest wait in line, which costs little.
+const memory_per_save = 2 << 20
+
 type Job = commit(Verdict) | order(Name, Order, Bool) | settle
 type Receipt = done | answered(Answer) | failed(error.Error)
 
 pub locked port Jobs = mailbox.Mailbox<Job, Receipt>
+
+pub fn max_saves() -> Int {
+  runtime.read(:memory_limit).map(limit => limit.ceil_div(memory_per_save))
+    else tasks.as_many_as_fit
+}
 
 // ## The listener's thread
 // Each of these has the store's thread call its namesake in commits.stet, and ends as that does.
@@ -49,7 +60,7 @@ pub fn run_beside(serve: concurrent fn()) {
 // Starts the jobs in the order that they came.
 pub fn run() {
   with Saves = SaveCount {} {
-    tasks.workers(next_job, work => {
+    tasks.workers(max_tasks: max_saves(), next_job, work => {
       receipt = carry_out(work.job) catch e { :failed(e) }
       commits.publish()
       Jobs.reply(work.ticket, receipt)
@@ -70,12 +81,21 @@ fn next_job() -> tasks.Next<Work> {
 
 fn carry_out(job: Job) -> Receipt {
   match job {
-    :commit(verdict) => commits.save(verdict)
+    :commit(verdict) => save_commit(verdict)
     :order(name, order, has_memory) => return :answered(commits.save_order(name, order, has_memory))
     :settle => commits.settle()
   }
 
   :done
+}
+
+// A commit may use the store's reserve of memory, since it frees more than it takes: a barrier and
+// three connections. Its reserve of disk is left for cancelling and settling.
+fn save_commit(verdict: Verdict) {
+  commits.save(verdict, may_use_reserve: false) catch e {
+    if not e.had_no_effect() or config.has_memory_for_growth() { fail e }
+    commits.save(verdict, may_use_reserve: true)
+  }
 }
 
 shared port Saves = SaveCount { begin, end, is_zero }
