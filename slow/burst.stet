@@ -15,7 +15,7 @@ fn give_order(line: Str) {
 }
 
 fn burst(prefix: Str, sync_time: Duration, gap: Duration) {
-  server = harness.start_server(has_64_mb: true)
+  server = harness.start_server(memory: "64M")
   for machine in 0..machine_count { give_order("PLAN {prefix}{machine} pm{machine} M R 1-2") }
 
   var others = List<Client>(), clients = List<Client>(), rounds = List<Text>()
@@ -63,7 +63,7 @@ fn burst(prefix: Str, sync_time: Duration, gap: Duration) {
 }
 
 fn main() {
-  server = harness.start_server(has_64_mb: true)
+  server = harness.start_server(memory: "64M")
   if not harness.add_old_names(0, old_name_count) { panic("the old names didn't fit") }
   harness.stop_server(server)
   for index, (sync_time, gap) in bursts { burst("p{index}/", sync_time, gap) }

@@ -19,7 +19,7 @@ fn fill_memory(edit spare: Client) -> List<Client> {
 }
 
 fn main() {
-  server = harness.start_server(has_64_mb: true)
+  server = harness.start_server(memory: "64M")
   var clients = List<Client>(), round = "", rebooted = Client()
   for station in stations {
     var client = Client()

@@ -11,7 +11,7 @@ fn port() -> net.Port { settings.port("PORT") else panic("PORT isn't set") }
 // Starts the server, by default with timeouts that a slow machine won't reach.
 pub fn start_server(
   is_planned_only: Bool = false,
-  has_64_mb: Bool = false,
+  memory: Literal? = none,
   silence: Duration = 5m,
 ) -> exec.Child {
   program = Env.get("PROGRAM") else panic("PROGRAM isn't set")
@@ -23,8 +23,8 @@ pub fn start_server(
   if is_planned_only { arguments.push("--planned-only") }
   command = exec.any_program(program, arguments)
   var start = exec.Start { output: :pipe }
-  if has_64_mb {
-    start.settings.push(exec.EnvVar { name: "STET_MEMORY", value: "64M" })
+  if memory is some(limit) {
+    start.settings.push(exec.EnvVar { name: "STET_MEMORY", value: "{limit}" })
   }
 
   :started(server) = exec.start(command, start) else panic("the server didn't start")
