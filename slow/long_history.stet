@@ -2,5 +2,11 @@
 import ../test/listing { Plant, check_plant }
 
 fn main() {
-  check_plant(Plant { memory: "64M", plan_count: 1_500 }, 2s, fills_memory: true)
+  plants = [
+    Plant { memory: "64M", plan_count: 1_500 },
+    Plant { memory: "64M", plan_count: 10_000, is_longest: true },
+    Plant { memory: "64M", plan_count: 10_000, joined_count: 900, is_longest: true },
+    Plant { memory: "64M", plan_count: 1_500, joined_count: 1_500, is_longest: true },
+  ]
+  for plant in plants { check_plant(plant, 2s, fills_memory: true) }
 }

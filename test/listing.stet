@@ -87,9 +87,8 @@ pub fn check_plant(plant: Plant, max_wait: Duration, fills_memory: Bool) {
 // A development build is slower than a release, and shares the machine with other scripts. Filling
 // its memory would take minutes, so this leaves that to slow/long_history.stet.
 fn main() {
-  check_plant(
-    Plant { memory: "40M", plan_count: 10_000, is_longest: true },
-    10s,
-    fills_memory: false,
-  )
+  for joined_count in [0, 500] {
+    plant = Plant { memory: "40M", plan_count: 10_000, joined_count, is_longest: true }
+    check_plant(plant, 10s, fills_memory: false)
+  }
 }
