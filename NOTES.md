@@ -75,6 +75,8 @@
   connection that takes over 30 seconds to send one line.
 - Operators take turns at the full listing, under 1,000 a second in all, and the stations are heard
   between turns. `STATUS name` doesn't wait for a turn.
+- Limit: listings that are being sent share a sixteenth of the memory limit. So with little memory,
+  hundreds of operators that don't read can keep another's listing waiting for minutes.
 - There may be 10,000 connections, or as many as fit in memory and open files. More get `BYE full`.
 - Commits and cancellations are kept forever, at about 250 bytes of memory each, and more with a
   plan. Once memory is 70% full, a JOIN gets `BYE full`, unless it takes the place of a connected

@@ -132,6 +132,9 @@ open plan, and `STATUS name` shows one. The reply is `OK n` and then n lines. In
     OK 1
     press-7/order-1042 verifying waiting_for=temperature waited=12s round=5e0d5da2b183e0b8-2 tool=confirmed:1s material=confirmed:3s temperature=ready:9s last_restart=withdrew:material
 
+The whole listing comes whenever there's memory for a new changeover's JOIN. If memory is fuller
+than that and the listing doesn't fit, the reply is `BYE full`, within two seconds.
+
 A changeover is `gathering`, `verifying`, `catching_up` or `saving`, and `waited` is how long it has
 been so. Each station is `absent`, or else `joined`, `ready` or `confirmed`, with the time since its
 last line. A changeover is `idle` if no station is connected, and `STATUS name` may also say
@@ -240,11 +243,11 @@ races the last CONFIRM. test/crowd.stet checks that a station doesn't wait behin
 operators. test/plans.stet opens 10,000 of the longest plans, lists them, commits or cancels 3,000
 at once, and then kills the server. test/planned_only.stet has 5,000 mistyped orders refused in the
 middle of a planned round. test/slow_disk.stet has a round go on through a flood of orders, while
-strace delays the store's syncs.
+strace delays the store's syncs. test/listing.stet asks for the longest listings with little memory.
 
 ## The source
 main.stet starts the server. talk.stet takes each connection, and passes it to session.stet for a
-station, or status.stet and planner.stet for an operator, using protocol.stet's lines. plan.stet
-says which readings fit a plan. floor.stet holds every barrier in memory, and recorder.stet saves
+station, or status.stet and planner.stet for an operator, using protocol.stet's lines. 
+listing_room.stet says whether a listing fits in memory, and plan.stet says which readings fit a plan. floor.stet holds every barrier in memory, and recorder.stet saves
 their decisions in commits.stet's store, which also has the plans and cancellations. saver.stet runs
 that store on a thread of its own.

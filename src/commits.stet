@@ -125,7 +125,19 @@ pub fn find_plan(name: Name) -> Plan? { Saved.state().plans.get(name) }
 
 pub fn plan_count() -> Size { Saved.state().plans.size() }
 
-pub fn all_plans() -> List<(Name, Plan)> { Saved.state().plans.all().to_list() }
+// The plans that were open at one moment. It shares their rows with the store.
+pub type OpenPlans { rows: Frozen<store.Table<Name, Plan, store.InMemory, PlanIndexes>> }
+
+pub fn all_plans() -> OpenPlans { OpenPlans { rows: Frozen.of(copy Saved.state().plans) } }
+
+pub fn OpenPlans.size(self) -> Size { @rows.size() }
+
+pub fn OpenPlans.has(self, name: Name) -> Bool { @rows.has(name) }
+
+// Returns the next in order of name, or the first if there's no name.
+pub fn OpenPlans.after(self, name: Name?) -> (Name, Plan)? {
+  @rows.all().after(name).limit(1).to_list().pop()
+}
 
 // Saves the commit of a decided round, unless an operator's order has overtaken it, and returns
 // once it's on disk. If this fails, the commit may still have been saved, unless the failure says

@@ -17,8 +17,7 @@ const lost_decision_interval = 1s  // How often to look for one.
 pub shared port Floor = State {
   get_timeouts,
   get,
-  has,
-  names,
+  entries,
   size,
   next_session,
   put,
@@ -27,9 +26,12 @@ pub shared port Floor = State {
   take_lost,
 }
 
+// Each is replaced whole, so a listing can keep the one that it found without a copy.
+pub data Entry { name: Name, barrier: Barrier }
+
 pub type State {
   timeouts: Timeouts,
-  barriers: Map<Name, Barrier> = Map(),
+  barriers: Map<Name, Frozen<Entry>> = Map(),
   to_save: Deque<Name> = Deque(),  // The barriers that are decided, until the recorder takes them.
   holders: Map<Name, tasks.UnitId> = Map(),  // The task that has each of the others' Decision.
   put_count: Int = 0,
@@ -39,11 +41,9 @@ pub fn new(timeouts: Timeouts) -> State { State { timeouts } }
 
 fn State.get_timeouts(self) -> Timeouts { @timeouts }
 
-fn State.get(self, name: Name) -> Barrier? { copy @barriers.get(name) }
+fn State.get(self, name: Name) -> Barrier? { copy @barriers.get(name)?.barrier }
 
-fn State.has(self, name: Name) -> Bool { @barriers.has(name) }
-
-fn State.names(self) -> List<Name> { @barriers.keys() }
+fn State.entries(self) -> List<Frozen<Entry>> { @barriers.values() }
 
 fn State.size(self) -> Size { @barriers.size }
 
@@ -55,7 +55,7 @@ fn State.put(edit self, name: Name, take barrier: Barrier) {
   claim @leaves_others_alone(old self, name)
 
   @put_count += 1
-  if @barriers.get(name) is some(before) {
+  if @barriers.get(name)?.barrier is some(before) {
     if barrier.round != before.round and barrier.last_restart is some(restart) {
       culprits = protocol.culprits(restart)
       Log.line("restarted {name} {before.round.id()}: {restart.cause.name} {culprits}")
@@ -68,7 +68,12 @@ fn State.put(edit self, name: Name, take barrier: Barrier) {
   }
 
   if barrier.phase is not :decided { @holders.swap_remove(name) }
-  if barrier.is_abandoned() { @barriers.swap_remove(name) } else { @barriers[name] = barrier }
+  if barrier.is_abandoned() {
+    @barriers.swap_remove(name)
+  } else {
+    @barriers[name] = Frozen.of(Entry { name, barrier })
+  }
+
   changes_to(name).wake_all()
 }
 
@@ -104,13 +109,9 @@ pub fn changes_to(name: Name) -> tasks.Notify { barrier_changed.derive_from_text
 
 pub fn find(name: Name) -> Barrier? { Floor.get(name) }
 
-pub fn has_barrier(name: Name) -> Bool { Floor.has(name) }
-
 pub fn barrier_count() -> Size { Floor.size() }
 
-pub fn all_barriers() -> List<(Name, Barrier)> {
-  Floor.names().map(name => (copy name, find(name) else panic("it was just listed")))
-}
+pub fn all_barriers() -> List<Frozen<Entry>> { Floor.entries() }
 
 pub fn apply_timeouts(name: Name, now: MonotonicTime) {
   _ = update(name, barrier => barrier.apply_timeouts(now))

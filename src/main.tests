@@ -922,6 +922,47 @@ test "the listing has each changeover once, in order of name, with or without a 
   })
 }
 
+type Presence = planned | joined | both
+
+// Repeating the pattern makes the listing up to 100 KB long.
+test "a listing is each changeover's own status, in order, even with memory short" (
+  pattern: [Presence; 5],
+) {
+  set_time_limit(120s)
+  with_patient_server(() => {
+    names = List.filled_by(each(5, 400), i => "{i}/".pad_end(128, 'x'))
+    var sockets = List<net.Conn>()
+    for i, name in names {
+      socket = net.connect("127.0.0.1", scenarios.port)
+      if pattern[i % 5] is not :joined { socket.add("PLAN {name} m{i} M R 1-2\n") }
+      if pattern[i % 5] is not :planned { socket.add("JOIN {name} tool\n") }
+      sockets.push(socket)
+    }
+
+    wait(5s)
+    runtime.simulate_memory_shortage(each(false, true))
+    each_alone =
+      ask_at_length(names.sorted().map(name => "STATUS {name}\n").join(""), names.size * 2)
+    expect ask_at_length("STATUS\n", names.size + 1)
+      == ["OK {names.size}"] + each_alone.filter(line => line != "OK 1")
+    expect sockets.size == names.size
+  })
+}
+
+// Returns the lines that come within two seconds, without the words that count seconds.
+fn ask_at_length(requests: Str, line_count: Int) -> List<Text> {
+  reply = write_bytes_until(
+    "operator",
+    requests,
+    2s,
+    so_far => so_far.bytes().count(byte => byte == '\n') >= line_count,
+  )
+  reply.bytes()
+    .utf8_lossy()
+    .lines()
+    .map(line => line.words().filter(word => not word.ends_with("s")).join(" "))
+}
+
 test "a plan's words may be as long as their limits, and any other form closes the connection" {
   with_server(() => {
     label = "x".repeat(32)

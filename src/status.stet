@@ -3,26 +3,62 @@ import ./barrier { Barrier, Station }
 import ./changeover { Label, Name }
 import ./commits { Outcome }
 import ./floor
+import ./listing_room
 import ./plan { Plan, Setup }
 import ./protocol { station_list }
 
-// Enough memory to list one barrier or one plan, including the copy of it.
-const memory_per_item = 2048
+// A listing is made and sent in parts of about this size, so that it needn't fit in memory.
+const part_size = 32 << 10
 
-pub fn memory_for_all() -> Int {
-  (floor.barrier_count() + commits.plan_count()) * memory_per_item
+// Enough memory for one line, or for a barrier that a listing keeps after it has changed.
+const memory_per_item = 1024
+
+// Every changeover that was under way or had an open plan at one moment, in order of name.
+pub unique type Listing {
+  room: listing_room.Room,
+  began: MonotonicTime,
+  header: Text,
+  barriers: List<Frozen<floor.Entry>>,  // Those that are left, with the next one last.
+  plans: commits.OpenPlans,
+  last_name: Name? = none,
+  pub readonly is_done: Bool = false,
 }
 
-// Lists every changeover that's under way or has an open plan, in order of name.
-pub fn of_all() -> Text {
-  now = Clock.monotonic()
-  var lines = floor.all_barriers().map(((name, barrier)) => "{name} {describe(barrier, now)}\n")
-  for (name, plan) in commits.all_plans() {
-    if not floor.has_barrier(name) { lines.push("{name} {describe_idle(plan)}\n") }
+// Returns none if there's no memory for it now.
+pub fn of_all() -> Listing? {
+  part_memory = min(commits.plan_count() * memory_per_item, part_size * 2)
+  room = try listing_room.find(floor.barrier_count() * memory_per_item + part_memory)
+
+  var barriers = floor.all_barriers()
+  barriers.sort_with((first, second) => first.name > second.name)
+  plans = commits.all_plans()
+  header = "OK {plans.size() + barriers.count(entry => not plans.has(entry.name))}\n"
+  Listing { room, began: Clock.monotonic(), header, barriers, plans }
+}
+
+pub fn Listing.next_part(edit self) -> Text {
+  var part = replace(edit @header, "")
+  while part.size < part_size and not @is_done {
+    if @next_changeover() is some((name, description)) {
+      part.add("{name} {description}\n")
+      @last_name = name
+    } else {
+      @is_done = true
+    }
   }
 
-  lines.sort()  // A space sorts before all of a name's characters.
-  "OK {lines.size}\n{lines.join("")}"
+  part
+}
+
+// One that has both a barrier and a plan is described by its barrier.
+fn Listing.next_changeover(edit self) -> (Name, Text)? {
+  if @plans.after(@last_name) is some((name, plan))
+      and (@barriers.last() is not some(entry) or name < entry.name) {
+    return (name, describe_idle(plan))
+  }
+
+  entry = try @barriers.pop()
+  (entry.name, describe(entry.barrier, @began))
 }
 
 pub fn of_one(name: Name) -> Text {

@@ -2,6 +2,7 @@
 import net
 import semaphore { Semaphore }
 import tasks
+import server/config
 import server/listener
 import ./planner
 import ./protocol
@@ -43,17 +44,37 @@ pub fn handle_connection(edit connection: listener.Connection, is_planned_only: 
 // between turns, or a crowd of operators could make them look silent.
 fn send_listing(edit connection: listener.Connection) {
   connection.flush()
-  listing = semaphore.with_permit(ListingTurn, () => {
-    if listener.is_draining() { fail listener.EndReason.draining }
-    _ = tasks.sleep(1ms)
-    connection.reserve_memory(status.memory_for_all())
-    status.of_all()
+  var listing = start_listing()
+  while not listing.is_done {
+    part = in_turn(0s, () => listing.next_part())
+
+    // The turn is over, so an operator that reads slowly holds up nobody.
+    connection.send(part)
+  }
+}
+
+fn start_listing() -> status.Listing {
+  loop {
+    started = in_turn(1ms, () => {
+      if listener.is_draining() { fail listener.EndReason.draining }
+      status.of_all()
+    })
+
+    if take started is some(listing) { return listing }
+
+    // With room for a JOIN, only other listings can be in the way, and those come to an end.
+    if not config.has_memory_for_growth() { fail listener.EndReason.full }
+    _ = tasks.sleep(50ms)
+  }
+}
+
+fn in_turn<R: Owned>(pause: Duration, work: fn() -> R fails listener.EndReason) -> R {
+  semaphore.with_permit(ListingTurn, () => {
+    _ = tasks.sleep(pause)
+    work()
   }) catch tasks.CancelReason(_) {
     fail listener.EndReason.draining
   }
-
-  // The turn is over, so an operator that reads slowly holds up nobody.
-  connection.send(listing)
 }
 
 // The listener calls this whenever a connection ends, unless handle_connection returned normally.
