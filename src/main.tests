@@ -1475,6 +1475,72 @@ test "with --planned-only, a round whose commit wasn't saved starts over with it
   })
 }
 
+// ## The log
+
+// The station withdraws this often, and gets OK and a new ROUND each time. Returns the last round.
+fn withdraw_often(name: Str, station: Str, first: Str, count: Int) -> Text {
+  var round = copy first, owed = List<Text>()
+  for _ in 0..count {
+    round = after(round)
+    owed += ["OK", "ROUND {round} withdrew {station}"]
+  }
+
+  reply = send("{name} {station}", "WITHDRAW\n".repeat(count).trim())
+  expect reply.lines().filter(line => not line.starts_with("WANT ")).join("\n") == owed.join("\n")
+  round
+}
+
+// The log's lines for this many withdrawals, the first of which ends that round.
+fn withdrawal_lines(name: Str, station: Str, first: Str, count: Int) -> List<Text> {
+  var lines = List<Text>(), round = copy first
+  for _ in 0..count {
+    lines.push("restarted {name} {round}: withdrew {station}")
+    round = after(round)
+  }
+
+  lines
+}
+
+fn changeover_lines(since: scenarios.Checkpoint) -> List<Text> {
+  since.log_lines().filter(line => not line.starts_with("journal: "))
+}
+
+test "only 60 of a changeover's restarts are logged in a minute, and the rest are counted" {
+  with_patient_server(() => {
+    (first, other) = (join_all("a"), join_all("b"))
+    since = checkpoint()
+    round = withdraw_often("a", "tool", first, 1000)
+    _ = withdraw_often("b", "material", other, 1)
+    for station in stations[1..] { expect round_in(receive("a {station}")) == round }
+    status = operator("STATUS a")
+    expect status.contains(" round={round} ") and status.ends_with(" last_restart=withdrew:tool\n")
+
+    all_but_one_confirm("a", round)
+    _ = last_confirm("a", round)
+    expect changeover_lines(since)
+      == withdrawal_lines("a", "tool", first, 60)
+        + withdrawal_lines("b", "material", other, 1)
+        + ["skipped a: 940 restarts", "committed a {round}"]
+  })
+}
+
+test "the first restart after the minute is logged, after the count of those left out" {
+  with_patient_server(() => {
+    first = join_all("c")
+    since = checkpoint()
+    count = each(60, 61)
+    round = withdraw_often("c", "tool", first, count)
+    wait(61s)
+    _ = receive("c material")
+    _ = withdraw_often("c", "material", round, 1)
+    skipped: List<Text> = if count == 61 { ["skipped c: 1 restarts"] } else { [] }
+    expect changeover_lines(since)
+      == withdrawal_lines("c", "tool", first, 60)
+        + skipped
+        + withdrawal_lines("c", "material", round, 1)
+  })
+}
+
 // ## A model
 // It's written from the owner's words and README.md. After each of any run of steps, it checks
 // every byte that each station was sent, which connections were closed, and what the operator sees.
