@@ -34,6 +34,8 @@
 14. No save holds up a station's replies, or the status on another connection.
 15. A station that was let in, and answers in time, is never cut off because other machines are
     committing.
+16. Leaving a restart out of the log changes nothing that a station or an operator is sent, and
+    hides no line about another changeover.
 
 ## Other rules
 - A round is decided when the server has accepted the third confirmation, and then found nothing
@@ -70,7 +72,8 @@
 - A save that's cut short for lack of memory isn't tried again. If it didn't reach the disk, the
   round restarts with `not_saved`.
 - A changeover that has no connected station, no plan and no outcome is forgotten, and leaves the
-  listing.
+  listing. Its limit on logged restarts then starts afresh. One with a plan keeps its minute and
+  its count, even while no station is connected.
 - A connection that hasn't joined gets `BYE silent` after 60 seconds of silence. So does any
   connection that takes over 30 seconds to send one line.
 - Operators take turns at the full listing, under 1,000 a second in all, and the stations are heard
@@ -91,5 +94,7 @@
 - Limit: a reconnection whose old connection never closed counts only when its JOIN is read. A
   CONFIRM that's sent just after it may win, and does if a crowd of new connections is ahead of it.
 - Limit: there's no sign-in. Whoever can reach the port can act as any station, plan, cancel and
-  read the status. Nor is a station's pace limited, so one that withdraws without a pause can write
-  20 MB of log a second.
+  read the status.
+- Limit: only restarts are left out of the log, and only within one changeover. So a client can still
+  flood it by retrying a refused JOIN, by changing a plan, or by joining and leaving a changeover
+  that's forgotten each time.

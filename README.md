@@ -144,7 +144,12 @@ last line. A changeover is `idle` if no station is connected, and `STATUS name` 
 
 The readings are the latest from the present connections of tool, material and temperature, fitting
 or not, stale answers aside, or else `?`. A commit keeps those last confirmed before the decision.
-Restarts, plans, commits, cancellations and unplanned JOINs are logged to standard error.
+
+**The log.** Restarts, plans, commits, cancellations and unplanned JOINs are logged to standard
+error, but at most 60 of a changeover's restarts in a minute. The minute begins with a logged
+restart, and the first restart after it begins the next. Those left out are counted in one line,
+`skipped name: n restarts`, before the changeover's next logged restart or its outcome, or when it's
+forgotten. A count may be lost when the server stops.
 
 ## What's proved
 A changeover's *barrier* (src/barrier.stet) keeps its stations and their answers in memory. Once it

@@ -19,9 +19,19 @@ pub data Check { setup: Setup, readings: Readings }
 pub data Cancellation { setup: Setup, at: Moment }
 pub type Outcome = committed(Commit) | cancelled(Cancellation)
 
-// What an operator may ask for, and what it's told.
+// What an operator may ask for, and what it's told. `called_off` is the OK of the CANCEL that made
+// the cancellation, and not of a repeat.
 pub type Order = plan(Setup) | cancel
-pub type Answer = ok | committed | cancelled | busy(Name) | full | unplanned | not_saved
+
+pub type Answer =
+  | ok
+  | called_off
+  | committed
+  | cancelled
+  | busy(Name)
+  | full
+  | unplanned
+  | not_saved
 
 data PlanIndexes { machine: store.Index<Label> }
 
@@ -163,7 +173,6 @@ pub fn save(verdict: Verdict, may_use_reserve: Bool) {
     if may_use_reserve { tx.allow_when_full() }
     state.commits.insert(verdict.name, commit_of(verdict, tx.now))
     state.plans.remove(verdict.name)
-    tx.log_after_commit("committed {verdict.name} {verdict.round.id()}")
   })
 }
 
@@ -201,7 +210,15 @@ fn State.carry_out(
 ) -> Answer {
   // An operator can rely on its answer: after OK the order is in force, and a refusal changes
   // nothing.
-  claim if result is :ok { @has_in_force(name, order) } else { identical(self, old self) }
+  claim if result is :ok | :called_off {
+    @has_in_force(name, order)
+  } else {
+    identical(self, old self)
+  }
+
+  // Just one CANCEL is told that it made the cancellation, so that's logged once.
+  claim (result is :called_off)
+    == ((old @cancellations).row(name) is none and @cancellations.row(name) is not none)
 
   // No order reaches another changeover, and a PLAN cancels nothing.
   claim @plans.differs_only_at(old @plans, name)
@@ -216,17 +233,16 @@ fn State.carry_out(
       tx.log_after_commit(
         "planned {name} {setup.machine} {setup.mold} {setup.resin} {setup.heat.range()}"
       )
+      :ok
     }
     :cancel => {
       tx.allow_when_full()  // It only trades a plan for a cancellation.
       plan = @plans.get(name) else panic("only an open plan is cancelled")
       @cancellations.insert(name, Cancellation { setup: plan.setup, at: tx.now })
       @plans.remove(name)
-      tx.log_after_commit("cancelled {name}")
+      :called_off
     }
   }
-
-  :ok
 }
 
 spec fn State.has_in_force(self, name: Name, order: Order) -> Bool {

@@ -23,6 +23,7 @@ pub fn carry_out(name: Name, order: Order) -> Answer {
 
   wait_for_outcome(name)
   answer = save(name, order)
+  if answer is :called_off { floor.log_outcome(name, "cancelled {name}") }
 
   // Once the operator has its answer, the stations and the status agree with it.
   wait_for_outcome(name)

@@ -25,11 +25,11 @@ pub fn run() {
 }
 
 fn record(take decision: Decision) {
-  spec name = (old decision).verdict.name
+  spec own_name = (old decision).verdict.name
 
   // The stations start over only if the commit isn't on disk, and no save can still put it there.
   claim before floor.reopen(_, _) {
-    (last commits.find(name) returned none)
+    (last commits.find(own_name) returned none)
       and (saver.save returned _
         or saver.settle returned _
         or any saver.save(_) failed error.Error(e) { e.had_no_effect() })
@@ -46,15 +46,16 @@ fn record(take decision: Decision) {
   claim before saver.settle() { commits.find never called }
 
   // A barrier is forgotten only once its outcome is on disk.
-  claim before floor.finish(_) { last commits.find(name) returned some(_) }
+  claim before floor.finish(_) { last commits.find(own_name) returned some(_) }
 
+  name = copy decision.verdict.name
   var is_in_doubt = decision.was_lost
   if decision.was_lost {
     // Whatever stopped the last task would probably stop this one too.
     if tasks.sleep(pause_after_failure) is not :woke { return }
   } else {
     saver.save(decision) catch e {
-      Log.line("can't save the commit of {decision.verdict.name}: {e}")
+      Log.line("can't save the commit of {name}: {e}")
       if tasks.sleep(pause_after_failure) is not :woke { return }
       is_in_doubt = not e.had_no_effect()
     }
@@ -63,12 +64,13 @@ fn record(take decision: Decision) {
   // While the commit may be on disk, the stations can be told neither to resume nor to start over.
   if is_in_doubt and not wait_until_settled() { return }
 
-  plan = commits.find_plan(decision.verdict.name)
-  if commits.find(decision.verdict.name) is none {
-    floor.reopen(decision, plan)
-  } else {
-    floor.finish(decision)
+  plan = commits.find_plan(name)
+  outcome = commits.find(name) else return floor.reopen(decision, plan)
+  if outcome is :committed(commit) {
+    floor.log_outcome(name, "committed {name} {commit.round.id()}")
   }
+
+  floor.finish(decision)
 }
 
 // Returns false if the server is stopping. Its next run then goes by what it finds on disk.

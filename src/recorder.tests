@@ -123,7 +123,8 @@ test "a decision isn't left waiting for memory, whether or not it was lost" {
 const setup = Setup { machine: "p7", mold: "M-88", resin: "PP", heat: Heat { low: 225, high: 235 } }
 
 fn save_order(order: Order) {
-  expect tasks.cancel_when(() => saver.save_order("m1", order, true), saver.run) == :ok
+  answer = tasks.cancel_when(() => saver.save_order("m1", order, true), saver.run)
+  expect answer == if order is :cancel { :called_off } else { :ok }
 }
 
 fn save_plan(planned: Setup) { save_order(:plan(planned)) }
