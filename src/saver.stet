@@ -10,6 +10,7 @@ import ./changeover { Name }
 import ./commits { Answer, Order, Saved, database }
 import ./floor { Decision, Verdict }
 
+const listener_ended = tasks.Notify.new()
 const save_ended = tasks.Notify.new()
 
 // Saves that are under way together share a sync, but each holds some 50 KB until it ends. So there
@@ -49,10 +50,13 @@ fn hand_over(take job: Job) -> Receipt {
 // Runs `serve` on this thread, and the store on another until `serve` has returned.
 pub fn run_beside(serve: concurrent fn()) {
   _ = tasks.all(
-    () => cores.each(2, core => if core == 1 { database.upkeep().run(run) }),
+    () => cores.each(2, core => if core == 1 {
+      database.upkeep().run(() => tasks.cancel_on_wake(listener_ended, run))
+    }),
     () => {
       serve()
       Jobs.close()
+      listener_ended.wake_all()  // Nobody is waiting for the saves that are still under way.
     },
   )
 }
