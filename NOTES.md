@@ -1,10 +1,7 @@
 # Notes
 
 ## Open questions
-- **With `--planned-only`, what does a JOIN get if its changeover has committed or been cancelled?**
-  It has no open plan, so the ticket could be read as refusing it. We tell it the outcome, as rule 5
-  requires, since it starts nothing. So a mistyped order that matches an old changeover's name gets
-  that one's COMMITTED, as it does without the option.
+None.
 
 ## Rules that must always hold
 1. Production never resumes unless the tool, material and temperature stations each confirmed in the
@@ -36,6 +33,7 @@
     committing.
 16. Leaving a restart out of the log changes nothing that a station or an operator is sent, and
     hides no line about another changeover.
+17. With `--planned-only`, a JOIN of a committed or cancelled changeover is told its outcome.
 
 ## Other rules
 - A round is decided when the server has accepted the third confirmation, and then found nothing
@@ -68,7 +66,7 @@
 - While a commit is being saved, a station that joins gets no notice until the outcome is known. If
   the disk can't say whether it was saved, nobody is told anything until it can.
 - Orders and commits are saved in the order that they come, and at most one for each 2 MB of the
-  memory limit is under way. So with little memory and a slow disk, a commit may wait long behind others.
+  memory limit is under way. So with little memory and a slow disk, one may wait long for its turn.
 - A save that's cut short for lack of memory isn't tried again. If it didn't reach the disk, the
   round restarts with `not_saved`.
 - A changeover that has no connected station, no plan and no outcome is forgotten, and leaves the
@@ -78,8 +76,6 @@
   connection that takes over 30 seconds to send one line.
 - Operators take turns at the full listing, under 1,000 a second in all, and the stations are heard
   between turns. `STATUS name` doesn't wait for a turn.
-- Limit: listings that are being sent share a sixteenth of the memory limit. So with little memory,
-  hundreds of operators that don't read can keep another's listing waiting for minutes.
 - There may be 10,000 connections, or as many as fit in memory and open files. More get `BYE full`.
 - Commits and cancellations are kept forever, at about 250 bytes of memory each, and more with a
   plan. Once memory is 70% full, a JOIN gets `BYE full`, unless it takes the place of a connected
@@ -95,6 +91,17 @@
   CONFIRM that's sent just after it may win, and does if a crowd of new connections is ahead of it.
 - Limit: there's no sign-in. Whoever can reach the port can act as any station, plan, cancel and
   read the status.
-- Limit: only restarts are left out of the log, and only within one changeover. So a client can still
-  flood it by retrying a refused JOIN, by changing a plan, or by joining and leaving a changeover
-  that's forgotten each time.
+- Limit: `--planned-only` doesn't catch a mistyped order that's another changeover's name. An old
+  name gets that one's COMMITTED or CANCELLED, and nothing is logged. Another machine's open plan is
+  joined, which replaces that machine's station and restarts its round.
+- Limit: a commit is announced however long the disk took. A withdrawal or a mismatch that got
+  `ERR too_late` meanwhile isn't recorded, in the log or in the status.
+- Limit: no connection is kept for an operator, so `STATUS` gets `BYE full` when they're all taken.
+- Limit: listings that are being sent share a sixteenth of the memory limit. So with little memory,
+  hundreds of operators that don't read can keep another's listing waiting for minutes.
+- Limit: a connection whose first line looks like HTTP is closed with no `BYE`.
+- Limit: if the data folder is moved or replaced while the server runs, a commit can be lost with no
+  warning, and its changeover can then commit again.
+- Limit: only restarts are left out of the log, and only within one changeover. So a client can
+  still flood it by retrying a refused JOIN, by changing a plan, or by joining and leaving a
+  changeover that's forgotten each time.

@@ -14,7 +14,8 @@ send nothing (`15s`), and `--verify-timeout` is how long the stations have to co
 There's no sign-in, so listen only on a network that you trust.
 
 After the first run, set `DATA_THERE=1` in its environment. Otherwise a wrong or missing folder
-starts it with nothing saved, and a changeover could commit a second time.
+starts it with nothing saved, and a changeover could commit a second time. **Stop the server before
+you move or replace its data,** or a commit could be lost in the same way.
 
 ## The protocol
 Each message is a line of words. A station uses one connection for one changeover. Here `>` is what
@@ -100,8 +101,11 @@ open plans or memory is full.
 name has committed, and `ERR unplanned` if it never had a plan.
 
 Either gets `OK` once it's on disk, or `ERR not_saved` if it can't be saved, which leaves the plan
-as it was. One that finds the round decided waits for the outcome. Orders and commits wait for the
-disk, but a station's replies and `STATUS` don't, however slow it is and however much is being saved.
+as it was. One that finds the round decided waits for the outcome.
+
+Orders and commits wait for the disk, but a station's replies and `STATUS` on another connection
+don't, however slow its syncs are and however much is being saved. If the log goes to a file, though,
+the server waits for each write to that file.
 
 **Readings.** With a plan, each READY and CONFIRM has to end with a reading that fits: the mold from
 the tool station, the resin from material, and from temperature a whole number in the range, ends
@@ -212,15 +216,17 @@ what the latest lookup found. That a lookup finds just what's on disk is only te
 
 The proofs stop there. They take the word of Stet's libraries for what the store and the sockets do,
 and say nothing about a call that panics, or about what other tasks do between two calls. Nor do
-they say that a station or an operator is ever answered. REVIEWS.md has the known failures.
+they say that a station or an operator is ever answered. NOTES.md has the known limits.
 
 ## What's only tested
 The rest is tested, mostly by running the whole server on a simulated network, disk and clock:
 - Parsing and wording lines, noticing closed connections, and waking at the deadlines.
 - That a barrier is told of each event, with the right changeover, station and time. A model of two
   machines checks every byte that their stations are sent, through timeouts, replaced connections,
-  plans, cancellations and restarts of the server, with and without `--planned-only`.
-- What STATUS shows, and that a good JOIN is let in.
+  plans, cancellations, full memory and restarts of the server, with and without `--planned-only`.
+- What STATUS shows, when a listing is refused, and that a good JOIN is let in.
+- What's logged. It's proved only that one minute's restarts are each logged or counted, and that
+  the first 60 are logged. A model checks the log through minutes, outcomes and forgotten names.
 - Which refusal an order gets, what it's told after a failed save, that a good one is taken, that an
   outcome frees the machine, and that a saved plan reaches its barrier.
 - That every new commit has a plan under `--planned-only`, from the JOIN to the save. The steps are
@@ -240,7 +246,8 @@ The rest is tested, mostly by running the whole server on a simulated network, d
   step of the save.
 - That round ids differ after a restart of the server, or after everyone has left. They begin with
   63 random bits, so a repeat is very unlikely and not impossible.
-- The reason in each `BYE`, and the limits on lines and on time. Full memory is only simulated.
+- The reason in each `BYE`, and the limits on lines and on time. Full memory is simulated, and is
+  real only in the scripts below.
 
 test/run.stet takes 3,300 machines through the built server at once, fills its 10,000 connections,
 and then kills it. test/held_up.stet pauses the built server while a withdrawal, a close or a reset
@@ -250,9 +257,16 @@ at once, and then kills the server. test/planned_only.stet has 5,000 mistyped or
 middle of a planned round. test/slow_disk.stet has a round go on through a flood of orders, while
 strace delays the store's syncs. test/listing.stet asks for the longest listings with little memory.
 
+The scripts in slow/ take minutes, so run them by hand. With 64 MB really filled, full_memory.stet
+reconnects a station, burst.stet commits 300 machines at once on a slow disk, and long_history.stet
+asks for listings. flood.stet slows every sync for 200 seconds. Build one as in
+`stet build slow/burst.stet --dev -o tmp/burst`, and run it in an empty folder, with the built
+server's path in `PROGRAM` and a free port in `PORT`.
+
 ## The source
 main.stet starts the server. talk.stet takes each connection, and passes it to session.stet for a
-station, or status.stet and planner.stet for an operator, using protocol.stet's lines. 
-listing_room.stet says whether a listing fits in memory, and plan.stet says which readings fit a plan. floor.stet holds every barrier in memory, and recorder.stet saves
-their decisions in commits.stet's store, which also has the plans and cancellations. saver.stet runs
-that store on a thread of its own.
+station, or status.stet and planner.stet for an operator, using protocol.stet's lines.
+listing_room.stet says whether a listing fits in memory, and plan.stet which readings fit a plan.
+floor.stet holds every barrier in memory, and logs their restarts through restart_log.stet.
+recorder.stet saves their decisions in commits.stet's store, which also has the plans and
+cancellations, and which saver.stet runs on a thread of its own.

@@ -1,4 +1,6 @@
 # Reviews
+The bugs below have since been fixed, and so have the first review's question 1 and the restarts in
+its question 7. NOTES.md has the other questions as limits.
 
 ## 2027-01-06, at a59e66e
 Tried on the built server:

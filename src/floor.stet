@@ -159,8 +159,12 @@ pub unique type Member {
 
 // The plan is for a new barrier. One that exists gets its plans from `replan` and `reopen`.
 pub fn join(name: Name, station: Station, plan: Plan?, now: MonotonicTime) -> Member {
+  // The barrier that's kept has the station in a new seat, with no answer.
   claim if succeeds {
-    every Floor.put(changed, _) returned _ { changed == name }
+    Floor.put called
+      and every Floor.put(changed, kept) returned _ {
+        changed == name and kept.seat(station)?.progress == :joined
+      }
   }
 
   var barrier = find(name) else Barrier(random_series(), timeouts(), plan, now)
