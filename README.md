@@ -104,8 +104,8 @@ Either gets `OK` once it's on disk, or `ERR not_saved` if it can't be saved, whi
 as it was. One that finds the round decided waits for the outcome.
 
 Orders and commits wait for the disk, but a station's replies and `STATUS` on another connection
-don't, however slow its syncs are and however much is being saved. If the log goes to a file, though,
-the server waits for each write to that file.
+don't, however slow its syncs are and however much is being saved. If the log goes to a file,
+though, the server waits for each write to that file.
 
 **Readings.** With a plan, each READY and CONFIRM has to end with a reading that fits: the mold from
 the tool station, the resin from material, and from temperature a whole number in the range, ends
