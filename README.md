@@ -11,15 +11,17 @@ machines can be changing over at once, and plans, commits and cancellations are 
 `--data` names the folder for what's saved (`data`). `--silence-timeout` is how long a station may
 send nothing (`15s`), and `--verify-timeout` is how long the stations have to confirm (`30s`).
 `--planned-only` refuses a station whose changeover has no plan (see Plans).
-There's no sign-in, so listen only on a network that you trust.
+There's no sign-in. Whoever can reach the port can act as any station, plan, cancel and read the
+status, so listen only on a network that you trust.
 
 After the first run, set `DATA_THERE=1` in its environment. Otherwise a wrong or missing folder
 starts it with nothing saved, and a changeover could commit a second time. **Stop the server before
-you move or replace its data,** or a commit could be lost in the same way.
+you move or replace its data,** or a commit could be lost with no warning, and made again.
 
 ## The protocol
-Each message is a line of words. A station uses one connection for one changeover. Here `>` is what
-the tool station sends:
+Each message is a line of words, which has at most 256 bytes and ends in LF or CR LF. A line that's
+unknown, out of place or too long gets `BYE bad_line`, and for a station that's a disconnection.
+A station uses one connection for one changeover. Here `>` is what the tool station sends:
 
     > JOIN press-7/order-1042 tool
     OK silence_ms=15000 verify_ms=30000
