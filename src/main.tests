@@ -6,73 +6,16 @@ import server/scenarios {
   checkpoint, close, main_host, run_command, write_bytes_until, kill, power_loss, send_sigterm,
   set_disk_fault, start, wait, write_bytes,
 }
+import ./scenes/steps {
+  Ending, after, all_but_one_confirm, all_missing, all_ready, bare_socket, end_server,
+  expect_goodbye, expect_round, job, job_plan, job_readings, job_setup, job_wants, join, join_all,
+  last_confirm, listen, nearly_confirm_job, new_plan, new_setup, new_wants, operator, patient,
+  patient_welcome, ping, planned_only, receive, restart, round_in, run_second_server, send,
+  send_later, send_only, start_with, stations, welcome, with_server, withdraw_often,
+  without_shutdown,
+}
 
 with scenarios
-
-fn with_server(scenario: fn()) {
-  scenarios.run(main, settings: ["--listen", "127.0.0.1:8090"], scenario)
-}
-
-// Sends a line on the named connection, which stays open, and returns what arrives in reply.
-fn send(connection: Str, line: Str) -> Text {
-  write_bytes(connection, "{line}\n", 200ms).bytes().utf8_lossy()
-}
-
-fn receive(connection: Str) -> Text { write_bytes(connection, "", 200ms).bytes().utf8_lossy() }
-
-// Each of a changeover's stations has a connection named like "m1 tool".
-const stations: List<Text> = ["tool", "material", "temperature"]
-
-const welcome = "OK silence_ms=15000 verify_ms=30000\n"
-
-// Returns the id in the last ROUND notice of this text.
-fn round_in(text: Str) -> Text {
-  notice =
-    text.lines().last_where(line => line.starts_with("ROUND ")) else panic("no ROUND: {text}")
-  notice.words().get(1) else panic("no id: {notice}")
-}
-
-// Returns the id of the round that follows this one.
-fn after(round: Str) -> Text {
-  (series, number) = round.cut('-')
-  "{series}-{(number?.to_int() else panic("not a round: {round}")) + 1}"
-}
-
-fn join(name: Str, station: Str) -> Text { send("{name} {station}", "JOIN {name} {station}") }
-
-// Joins all three stations, and returns their round.
-fn join_all(name: Str) -> Text {
-  rounds = stations.map(station => round_in(join(name, station)))
-  expect rounds.all(round => round == rounds[0])
-  rounds[0]
-}
-
-// Has each station say READY, and checks that only then are they asked to verify.
-fn all_ready(name: Str, round: Str) {
-  expect send("{name} tool", "READY {round}") == "OK\n"
-  expect send("{name} material", "READY {round}") == "OK\n"
-  expect send("{name} temperature", "READY {round}") == "OK\nVERIFY {round}\n"
-  expect receive("{name} tool") == "VERIFY {round}\n"
-  expect receive("{name} material") == "VERIFY {round}\n"
-}
-
-// Takes a round to where it lacks only the temperature station's confirmation.
-fn all_but_one_confirm(name: Str, round: Str) {
-  all_ready(name, round)
-  expect send("{name} tool", "CONFIRM {round}") == "OK\n"
-  expect send("{name} material", "CONFIRM {round}") == "OK\n"
-}
-
-// Has the temperature station give the last confirmation, and returns the announcement that all
-// three get.
-fn last_confirm(name: Str, round: Str, ending: Str = "") -> Text {
-  reply = write_bytes("{name} temperature", "CONFIRM {round}{ending}\n", 1s)
-  announcement = reply.bytes().utf8_lossy().trim_prefix("OK\n")
-  expect announcement.starts_with("COMMITTED {round} ") and reply.is_closed()
-  expect receive("{name} tool") == announcement
-  expect receive("{name} material") == announcement
-  announcement
-}
 
 // ## Rounds
 
@@ -177,10 +120,6 @@ test "one machine's trouble and answers don't reach another" {
 
 // ## Timeouts
 
-fn ping(name: Str, pingers: [Text]) {
-  for station in pingers { expect send("{name} {station}", "PING") == "OK\n" }
-}
-
 test "a silent station is dropped, even if it sends part of a line, and the others start over" {
   with_server(() => {
     first = join_all("m1")
@@ -216,7 +155,7 @@ test "a station that never reads its replies counts as silent" {
   with_server(() => {
     first = round_in(join("m1", "material"))
     _ = join("m1", "temperature")
-    tool = net.connect("127.0.0.1", scenarios.port)
+    tool = bare_socket()
     tool.add("JOIN m1 tool\n" + "READY 0-0\n".repeat(10_000))
     wait(10s)
     ping("m1", ["material", "temperature"])
@@ -229,14 +168,13 @@ test "a station that never reads its replies counts as silent" {
 }
 
 test "the timeouts can be set, but not to nothing" {
-  settings = ["--listen", "127.0.0.1:8090", "--silence-timeout", "5m", "--verify-timeout", "1.5s"]
-  scenarios.run(main, settings: settings, () => {
+  with_server(["--silence-timeout", "5m", "--verify-timeout", "1.5s"], () => {
     expect join("m1", "tool").starts_with("OK silence_ms=300000 verify_ms=1500\n")
     wait(4m)
     expect receive("m1 tool") == ""
     wait(1m)
     expect receive("m1 tool") == "BYE silent\n"
-    expect run_command("--listen 127.0.0.1:8091 --silence-timeout 0s").exit_code == 2
+    expect run_second_server("--silence-timeout 0s") == 2
   })
 }
 
@@ -430,26 +368,9 @@ test "two machines whose stations all confirm at once each commit their own roun
 // ## A server that's held up
 // It finds lines waiting on several connections at once, and may come to them in any order.
 
-// Sends lines without waiting for a reply.
-fn send_only(connection: Str, lines: Str) {
-  expect write_bytes(connection, lines, 1ms).bytes().is_empty()
-}
-
-// A simulation delays each line of a backlog by a few milliseconds, which mustn't add up to a
-// timeout.
-fn with_patient_server(scenario: fn()) {
-  settings = ["--listen", "127.0.0.1:8090", "--silence-timeout", "5m", "--verify-timeout", "5m"]
-  scenarios.run(main, settings: settings, scenario)
-}
-
-// Returns what arrives next, however long the server is held up.
-fn receive_after_pause(connection: Str) -> Text {
-  write_bytes(connection, "", 1m).bytes().utf8_lossy()
-}
-
 test "trouble that reached the server before the last confirmation stops the commit" {
-  with_patient_server(() => {
-    first = join_all("m1")
+  with_server(patient, () => {
+    first = join_all("m1", greeting: patient_welcome)
     all_but_one_confirm("m1", first)
     backlog = "PING\n".repeat(each(0, 2000))
     (trouble, cause) =
@@ -462,7 +383,7 @@ test "trouble that reached the server before the last confirmation stops the com
     wait(50ms)
     send_only("m1 temperature", "CONFIRM {first}\n")
 
-    heard = simulate(only: [], () => receive_after_pause("m1 material"))
+    heard = simulate(only: [], () => receive("m1 material", 1m))
     expect heard == "ROUND {after(first)} {cause} tool\n"
   })
 }
@@ -479,14 +400,14 @@ test "a withdrawal stops the commit even if the CONFIRM ahead of it is the last 
     wait(50ms)
     send_only("m1 temperature", "CONFIRM {first}\n")
 
-    heard = simulate(only: [], () => receive_after_pause("m1 material"))
+    heard = simulate(only: [], () => receive("m1 material", 1m))
     expect heard == "ROUND {after(first)} withdrew tool\n"
   })
 }
 
 test "no CONFIRM counts if it reached the server before its station was sent VERIFY" {
-  with_patient_server(() => {
-    round = join_all("m1")
+  with_server(patient, () => {
+    round = join_all("m1", greeting: patient_welcome)
     last = each(stations)
     is_eager = [each(true, false), each(true, false), each(true, false)]
     backlog = each(0, 300)
@@ -524,8 +445,8 @@ test "no CONFIRM counts if it reached the server before its station was sent VER
 }
 
 test "harmless lines, or part of one, don't stop the commit" {
-  with_patient_server(() => {
-    round = join_all("m1")
+  with_server(patient, () => {
+    round = join_all("m1", greeting: patient_welcome)
     all_but_one_confirm("m1", round)
 
     main_host().pause(1s)
@@ -533,7 +454,7 @@ test "harmless lines, or part of one, don't stop the commit" {
     send_only("m1 tool", each("PING\n".repeat(2000), "READY 0-0\n", "PI", "PING\nPI"))
     send_only("m1 temperature", "CONFIRM {round}\n")
 
-    heard = simulate(only: [], () => receive_after_pause("m1 material"))
+    heard = simulate(only: [], () => receive("m1 material", 1m))
     expect heard.starts_with("COMMITTED {round} ")
   })
 }
@@ -560,7 +481,7 @@ test "a withdrawal that's stuck behind unread replies stops the commit" {
     for station in ["material", "temperature"] { _ = send("m1 {station}", "READY {first}") }
 
     // The tool has a bare socket, since `send` would read its replies.
-    tool = net.connect("127.0.0.1", scenarios.port)
+    tool = bare_socket()
     tool.add("JOIN m1 tool\nREADY {first}\n")
     wait(1s)
     tool.add("CONFIRM {first}\n" + "READY 0-0\n".repeat(10_000) + "WITHDRAW\n")
@@ -631,11 +552,6 @@ test "a line that isn't a request closes the connection, and the lines after it 
 
 // ## Limits
 
-fn expect_goodbye(connection: Str, goodbye: Str) {
-  reply = write_bytes(connection, "", 200ms)
-  expect reply.bytes().utf8_lossy() == goodbye and reply.is_closed()
-}
-
 test "a connection that hasn't joined may be silent for 60 seconds" {
   with_server(() => {
     _ = write_bytes("operator", each("", "STATUS\n"), 200ms)
@@ -647,8 +563,7 @@ test "a connection that hasn't joined may be silent for 60 seconds" {
 }
 
 test "a line may take 30 seconds, however steadily it arrives, and whoever sends it" {
-  settings = ["--listen", "127.0.0.1:8090", "--silence-timeout", "5m"]
-  scenarios.run(main, settings: settings, () => {
+  with_server(["--silence-timeout", "5m"], () => {
     if each(true, false) { _ = join("m1", "tool") }
     for pause in [10s, 10s, 9s] {
       send_only("m1 tool", "P")
@@ -713,7 +628,7 @@ test "stations that confirm in time commit, though memory has run short since th
   with_server(() => {
     round = nearly_confirm_job()
     runtime.simulate_memory_shortage(true)
-    _ = last_confirm(job, round, " 230")
+    _ = last_confirm(job, round, job_readings)
   })
 }
 
@@ -770,7 +685,7 @@ test "the listing says who is holding up each changeover, and for how long" {
 test "an operator that stops reading doesn't hold up another's listing" {
   with_server(() => {
     _ = join("m1", "tool")
-    stalled = net.connect("127.0.0.1", scenarios.port)
+    stalled = bare_socket()
     stalled.add("STATUS\n".repeat(2000))
     wait(5s)
     expect send("operator", "STATUS").starts_with("OK 1\nm1 gathering ")
@@ -795,58 +710,6 @@ test "a changeover waits for the disk, and once committed it leaves the listing"
 
 // ## Plans
 
-const job = "p7/1042"
-const job_plan = "PLAN p7/1042 p7 M-88 PP-H350 225-235"
-const job_setup = "machine=p7 mold=M-88 resin=PP-H350 heat=225-235"
-const job_wants: List<Text> = ["M-88", "PP-H350", "225-235"]
-const job_readings: List<Text> = ["M-88", "PP-H350", "230"]
-const all_missing = "waiting_for=tool,material,temperature"
-
-fn operator(line: Str) -> Text { send("operator", line) }
-
-fn restart(ending: Ending) {
-  end_server(ending)
-  close("operator")
-  start([])
-}
-
-// Joins a planned changeover's first stations, one for each of `wants`, and returns their round.
-fn join_planned(name: Str, wants: [Text]) -> Text {
-  replies = stations[..wants.size].map(station => join(name, station))
-  round = round_in(replies[0])
-  expect replies == wants.map(want => "{welcome}WANT {want}\nROUND {round}\n")
-  round
-}
-
-fn all_ready_with(name: Str, round: Str, readings: [Text]) {
-  expect send("{name} tool", "READY {round} {readings[0]}") == "OK\n"
-  expect send("{name} material", "READY {round} {readings[1]}") == "OK\n"
-  expect send("{name} temperature", "READY {round} {readings[2]}") == "OK\nVERIFY {round}\n"
-  for station in stations[..2] { expect receive("{name} {station}") == "VERIFY {round}\n" }
-}
-
-fn two_confirm_with(name: Str, round: Str, readings: [Text]) {
-  for i, station in stations[..2] {
-    expect send("{name} {station}", "CONFIRM {round} {readings[i]}") == "OK\n"
-  }
-}
-
-// Plans the job, and takes it to where it lacks only the temperature station's confirmation.
-fn nearly_confirm_job() -> Text {
-  expect operator(job_plan) == "OK\n"
-  round = join_planned(job, job_wants)
-  all_ready_with(job, round, job_readings)
-  two_confirm_with(job, round, job_readings)
-  round
-}
-
-// The first stations, one for each of `wants`, each get their WANT and then the notice.
-fn expect_round(name: Str, wants: [Text], notice: Str) {
-  for i, want in wants {
-    expect receive("{name} {stations[i]}") == "WANT {want}\nROUND {notice}\n"
-  }
-}
-
 test "a plan outlasts the server, is listed as idle, and keeps its machine busy" {
   with_server(() => {
     expect operator(job_plan) == "OK\n"
@@ -861,7 +724,7 @@ test "a plan outlasts the server, is listed as idle, and keeps its machine busy"
 test "a planned changeover goes through mismatches and a new plan to its commit" {
   with_server(() => {
     expect operator(job_plan) == "OK\n"
-    first = join_planned(job, job_wants)
+    first = join_all(job, job_wants)
     expect send("{job} tool", "READY {first} M-88") == "OK\n"
     expect send("{job} material", "READY {first}") == "ERR mismatch\n"
     expect send("{job} material", "READY {first} ABS") == "ERR mismatch\n"
@@ -869,8 +732,7 @@ test "a planned changeover goes through mismatches and a new plan to its commit"
     expect operator("STATUS").contains(" waiting_for=material,temperature ")
     expect operator("STATUS").ends_with(" {job_setup} readings=M-88,ABS,224\n")
 
-    all_ready_with(job, first, ["M-88", "PP-H350", "225"])
-    two_confirm_with(job, first, job_readings)
+    all_but_one_confirm(job, first, ["M-88", "PP-H350", "225"])
     second = after(first)
     expect send("{job} temperature", "CONFIRM {first} 236")
       == "ERR mismatch\nWANT 225-235\nROUND {second} mismatch temperature\n"
@@ -885,9 +747,9 @@ test "a planned changeover goes through mismatches and a new plan to its commit"
     expect_round(job, ["M-88", "PP-H350", "230-240"], "{third} replanned operator")
     expect operator("STATUS").contains(" last_restart=replanned:operator machine=p7 ")
 
-    all_ready_with(job, third, ["M-88", "PP-H350", "236"])
-    two_confirm_with(job, third, job_readings)
-    time = last_confirm(job, third, " 240").trim_prefix("COMMITTED {third} ").trim()
+    all_but_one_confirm(job, third, ["M-88", "PP-H350", "236"])
+    announcement = last_confirm(job, third, ["M-88", "PP-H350", "240"])
+    time = announcement.trim_prefix("COMMITTED {third} ").trim()
     for _ in 0..2 {
       expect operator("STATUS {job}")
         == "OK 1\n{job} committed round={third} at={time} machine=p7 "
@@ -929,11 +791,11 @@ test "a listing is each changeover's own status, in order, even with memory shor
   pattern: [Presence; 5],
 ) {
   set_time_limit(120s)
-  with_patient_server(() => {
+  with_server(patient, () => {
     names = List.filled_by(each(5, 400), i => "{i}/".pad_end(128, 'x'))
     var sockets = List<net.Conn>()
     for i, name in names {
-      socket = net.connect("127.0.0.1", scenarios.port)
+      socket = bare_socket()
       if pattern[i % 5] is not :joined { socket.add("PLAN {name} m{i} M R 1-2\n") }
       if pattern[i % 5] is not :planned { socket.add("JOIN {name} tool\n") }
       sockets.push(socket)
@@ -1019,18 +881,6 @@ test "once memory is full, a plan can be repeated or cancelled, but not made or 
 
 // ## Orders that race, or meet a bad disk
 
-const new_plan = "PLAN p7/1042 p7 M-90 PP-H350 225-235"
-const new_setup = "machine=p7 mold=M-90 resin=PP-H350 heat=225-235"
-const new_wants: List<Text> = ["M-90", "PP-H350", "225-235"]
-
-// Sends a line after a delay, and returns all that arrives in the next four seconds.
-fn send_later(delay: Duration, connection: Str, line: Str) -> Text {
-  wait(delay)
-  first = write_bytes(connection, "{line}\n", 200ms)
-  wait(4s)
-  first.bytes().utf8_lossy() + if first.is_closed() { "" } else { receive(connection) }
-}
-
 // The order is sent `lead` before the last CONFIRM. Returns whether the order won.
 fn race_last_confirm(round: Str, order: Str, lead: Duration) -> Bool {
   (answer, confirmer) = tasks.all(
@@ -1109,7 +959,7 @@ test "an order that can't be saved leaves the plan and its round as they were" {
       expect receive("operator") == "ERR not_saved\n"
     }
 
-    _ = last_confirm(job, round, " 230")
+    _ = last_confirm(job, round, job_readings)
     restart(:power_loss)
     expect operator("STATUS {job}").contains(job_setup) and operator("STATUS") == "OK 0\n"
   })
@@ -1154,18 +1004,14 @@ test "a plan that's changed and changed back in one write to the disk still rest
   })
 }
 
-// One of a simulation's faults is a shutdown, whose goodbye is no part of the answer.
-fn answer_to(connection: Str, order: Str, delay: Duration = 0s) -> Text {
-  send_later(delay, connection, order).trim_suffix("BYE shutdown\n")
-}
-
 // This runs many times, with a crash, a power loss, a full disk or a failed sync at each step.
 test "whatever fails, an order that got OK lasts, and one that got not_saved is gone" {
   set_time_limit(120s)
   with_server(() => {
     expect operator(job_plan) == "OK\n"
     (order, sign) = each((new_plan, new_setup), ("CANCEL {job}", " cancelled "))
-    answers = simulate(() => tasks.map(["a", "b"], name => answer_to(name, order)))
+    answers =
+      simulate(() => tasks.map(["a", "b"], name => without_shutdown(send_later(0s, name, order))))
     restart(:power_loss)
     status = operator("STATUS {job}")
     expect status.contains(sign) or status.contains(" idle {all_missing} {job_setup} ")
@@ -1182,7 +1028,7 @@ test "whatever fails as a cancellation races the commit, everyone learns one out
     lead = each(-5ms, 0s)
     (answer, confirmer) = simulate(
       () => tasks.all(
-        () => answer_to("operator", "CANCEL {job}", 0s - lead),
+        () => without_shutdown(send_later(0s - lead, "operator", "CANCEL {job}")),
         () => send_later(0s, "{job} temperature", "CONFIRM {round} 230"),
       )
     )
@@ -1209,7 +1055,7 @@ test "whatever fails as a new plan races the commit, the old mold never commits 
     set_disk_fault(:slow(300ms))
     (answer, confirmer) = simulate(
       () => tasks.all(
-        () => answer_to("operator", new_plan, plan_delay),
+        () => without_shutdown(send_later(plan_delay, "operator", new_plan)),
         () => send_later(confirm_delay, "{job} temperature", "CONFIRM {round} 230"),
       )
     )
@@ -1271,7 +1117,7 @@ fn main_that_loses(order_line: Str) -> u8 {
 
 test "stations learn of a saved order by their next line, even if the operator's task was stopped" {
   order = each(new_plan, "CANCEL {job}")
-  scenarios.run(() => main_that_loses(order), settings: ["--listen", "127.0.0.1:8090"], () => {
+  scenarios.run(() => main_that_loses(order), settings: [listen], () => {
     round = nearly_confirm_job()
     wait(5s)
     heard = send("{job} temperature", each("PING", "CONFIRM {round} 230"))
@@ -1289,12 +1135,6 @@ test "stations learn of a saved order by their next line, even if the operator's
 
 // ## Insisting on plans
 
-const listen_settings: List<Text> = ["--listen", "127.0.0.1:8090"]
-
-fn with_planned_only_server(scenario: fn()) {
-  scenarios.run(main, settings: ["--listen", "127.0.0.1:8090", "--planned-only"], scenario)
-}
-
 // The JOIN, and anything after it in the same write, gets just the refusal and one line of log.
 fn expect_unplanned(name: Str, station: Str, more: Str = "") {
   since = checkpoint()
@@ -1305,13 +1145,15 @@ fn expect_unplanned(name: Str, station: Str, more: Str = "") {
 }
 
 test "with --planned-only, a mistyped order is refused, and the planned one goes on to commit" {
-  with_planned_only_server(() => {
+  with_server(planned_only, () => {
     expect operator("PLAN p7/1044 p7 M-88 PP-H350 225-235") == "OK\n"
     expect_unplanned("p7/1404", "tool")
     expect operator("STATUS p7/1404") == "OK 1\np7/1404 idle {all_missing}\n"
     expect operator("STATUS") == "OK 1\np7/1044 idle {all_missing} {job_setup} readings=?,?,?\n"
 
-    round = join_planned("p7/1044", job_wants[..2])
+    replies = stations[..2].map(station => join("p7/1044", station))
+    round = round_in(replies[0])
+    expect replies == job_wants[..2].map(want => "{welcome}WANT {want}\nROUND {round}\n")
     expect send("p7/1044 tool", "READY {round} M-88") == "OK\n"
     expect send("p7/1044 material", "READY {round} PP-H350") == "OK\n"
     expect_unplanned("P7/1044", "temperature")
@@ -1322,13 +1164,14 @@ test "with --planned-only, a mistyped order is refused, and the planned one goes
     expect join("p7/1044", "temperature") == "{welcome}WANT 225-235\nROUND {round}\n"
     expect send("p7/1044 temperature", "READY {round} 230") == "OK\nVERIFY {round}\n"
     for station in stations[..2] { expect receive("p7/1044 {station}") == "VERIFY {round}\n" }
-    two_confirm_with("p7/1044", round, job_readings)
-    _ = last_confirm("p7/1044", round, " 230")
+    expect send("p7/1044 tool", "CONFIRM {round} M-88") == "OK\n"
+    expect send("p7/1044 material", "CONFIRM {round} PP-H350") == "OK\n"
+    _ = last_confirm("p7/1044", round, job_readings)
   })
 }
 
 test "a refused name can be joined once it's planned, and after a restart too" {
-  with_planned_only_server(() => {
+  with_server(planned_only, () => {
     expect_unplanned("p10/7", "material")
     expect operator("PLAN p10/7 p10 M-1 ABS 240-250") == "OK\n"
     for connection in ["before", "after"] {
@@ -1343,7 +1186,7 @@ test "a refused name can be joined once it's planned, and after a restart too" {
 }
 
 test "a malformed JOIN is still a bad line, and nothing after a refused one is run" {
-  with_planned_only_server(() => {
+  with_server(planned_only, () => {
     since = checkpoint()
     expect send("stranger", "JOIN p7/1404 oven") == "BYE bad_line\n"
     expect since.log_lines().is_empty()
@@ -1354,20 +1197,20 @@ test "a malformed JOIN is still a bad line, and nothing after a refused one is r
 }
 
 test "a refusal is logged in the same form, however long the name" {
-  with_planned_only_server(() => expect_unplanned("n".repeat(each(1, 63, 64, 128)), each(stations)))
+  with_server(
+    planned_only,
+    () => expect_unplanned("n".repeat(each(1, 63, 64, 128)), each(stations)),
+  )
 }
 
 test "--planned-only takes no value, and isn't saved" {
-  with_planned_only_server(() => {
-    expect run_command("--listen 127.0.0.1:8091 --planned-only={each("true", "false")}").exit_code
-      == 2
+  with_server(planned_only, () => {
+    expect run_second_server("--planned-only={each("true", "false")}") == 2
     expect operator(job_plan) == "OK\n"
     expect_unplanned("p7/1404", "tool")
 
-    start(listen_settings)
-    replies = stations.map(station => join("p7/1404", station))
-    round = round_in(replies[0])
-    expect replies.all(reply => reply == "{welcome}ROUND {round}\n")
+    start_with([])
+    round = join_all("p7/1404")
     all_but_one_confirm("p7/1404", round)
     _ = last_confirm("p7/1404", round)
   })
@@ -1380,8 +1223,8 @@ test "with --planned-only, a station still learns an outcome, even of a changeov
     unplanned_commit = last_confirm("m1", unplanned_round)
     _ = join_all("unfinished")
 
-    start(listen_settings + ["--planned-only"])
-    planned_commit = last_confirm(job, nearly_confirm_job(), " 230")
+    start_with(planned_only)
+    planned_commit = last_confirm(job, nearly_confirm_job(), job_readings)
     for line in ["PLAN dropped p8 M R 1-2", "CANCEL dropped"] { expect operator(line) == "OK\n" }
 
     since = checkpoint()
@@ -1394,7 +1237,7 @@ test "with --planned-only, a station still learns an outcome, even of a changeov
 }
 
 test "once memory is full, a JOIN with no plan is still told that it's unplanned" {
-  with_planned_only_server(() => {
+  with_server(planned_only, () => {
     expect operator(job_plan) == "OK\n"
     runtime.simulate_memory_shortage(true)
     expect_unplanned("p7/1024", "tool")
@@ -1403,7 +1246,7 @@ test "once memory is full, a JOIN with no plan is still told that it's unplanned
 }
 
 test "a plan lets no station in until it's on disk, or if it can't be saved" {
-  with_planned_only_server(() => {
+  with_server(planned_only, () => {
     is_saved = each(true, false)
     set_disk_fault(if is_saved { :slow(2s) } else { :error })
     expect operator(job_plan) == ""
@@ -1412,20 +1255,20 @@ test "a plan lets no station in until it's on disk, or if it can't be saved" {
     set_disk_fault(:ok)
     wait(5s)
     expect receive("operator") == if is_saved { "OK\n" } else { "ERR not_saved\n" }
-    if is_saved { _ = join_planned(job, job_wants) } else { expect_unplanned(job, "tool") }
+    if is_saved { _ = join_all(job, job_wants) } else { expect_unplanned(job, "tool") }
   })
 }
 
 test "whatever fails as stations race their plan, each is refused or held to a plan that lasts" {
   set_time_limit(120s)
-  with_planned_only_server(() => {
+  with_server(planned_only, () => {
     delays = [0s, 5ms, 1s]
     (answer, replies) = simulate(
       () => tasks.all(
-        () => answer_to("operator", job_plan),
+        () => without_shutdown(send_later(0s, "operator", job_plan)),
         () => tasks.map_index(
           3,
-          i => answer_to(stations[i], "JOIN {job} {stations[i]}", delays[i]),
+          i => without_shutdown(send_later(delays[i], stations[i], "JOIN {job} {stations[i]}")),
         ),
       )
     )
@@ -1444,7 +1287,7 @@ test "whatever fails as stations race their plan, each is refused or held to a p
 }
 
 test "a station that joins as its plan is closed learns the outcome, and is never refused" {
-  with_planned_only_server(() => {
+  with_server(planned_only, () => {
     round = nearly_confirm_job()
     (sender, line, outcome) = each(
       ("operator", "CANCEL {job}", "CANCELLED "),
@@ -1464,7 +1307,7 @@ test "a station that joins as its plan is closed learns the outcome, and is neve
 }
 
 test "with --planned-only, a round whose commit wasn't saved starts over with its plan" {
-  with_planned_only_server(() => {
+  with_server(planned_only, () => {
     first = nearly_confirm_job()
     set_disk_fault(each(scenarios.DiskFault.full, :error))
     expect send("{job} temperature", "CONFIRM {first} 230") == "OK\n"
@@ -1476,19 +1319,6 @@ test "with --planned-only, a round whose commit wasn't saved starts over with it
 }
 
 // ## The log
-
-// The station withdraws this often, and gets OK and a new ROUND each time. Returns the last round.
-fn withdraw_often(name: Str, station: Str, first: Str, count: Int) -> Text {
-  var round = copy first, owed = List<Text>()
-  for _ in 0..count {
-    round = after(round)
-    owed += ["OK", "ROUND {round} withdrew {station}"]
-  }
-
-  reply = send("{name} {station}", "WITHDRAW\n".repeat(count).trim())
-  expect reply.lines().filter(line => not line.starts_with("WANT ")).join("\n") == owed.join("\n")
-  round
-}
 
 // The log's lines for this many withdrawals, the first of which ends that round.
 fn withdrawal_lines(name: Str, station: Str, first: Str, count: Int) -> List<Text> {
@@ -1506,8 +1336,9 @@ fn changeover_lines(since: scenarios.Checkpoint) -> List<Text> {
 }
 
 test "only 60 of a changeover's restarts are logged in a minute, and the rest are counted" {
-  with_patient_server(() => {
-    (first, other) = (join_all("a"), join_all("b"))
+  with_server(patient, () => {
+    (first, other) =
+      (join_all("a", greeting: patient_welcome), join_all("b", greeting: patient_welcome))
     since = checkpoint()
     round = withdraw_often("a", "tool", first, 1000)
     _ = withdraw_often("b", "material", other, 1)
@@ -1525,8 +1356,8 @@ test "only 60 of a changeover's restarts are logged in a minute, and the rest ar
 }
 
 test "the first restart after the minute is logged, after the count of those left out" {
-  with_patient_server(() => {
-    first = join_all("c")
+  with_server(patient, () => {
+    first = join_all("c", greeting: patient_welcome)
     since = checkpoint()
     count = each(60, 61)
     round = withdraw_often("c", "tool", first, count)
@@ -1542,7 +1373,7 @@ test "the first restart after the minute is logged, after the count of those lef
 }
 
 test "a count comes before the cancellation, even of restarts while that's being saved" {
-  with_patient_server(() => {
+  with_server(patient, () => {
     name = "n".repeat(128)
     expect operator("PLAN {name} p7 M R 1-2") == "OK\n"
     round = withdraw_often(name, "tool", round_in(join(name, "tool")), 70)
@@ -1644,12 +1475,14 @@ fn Diary.suffer(edit self, trouble: Trouble) {
     }
     :is_planned => {
       @plan_count += 1
-      expect ask("PLAN {name} {@machine} M R 0-{@plan_count}") == "OK\n"
+      expect operator("PLAN {name} {@machine} M R 0-{@plan_count}") == "OK\n"
+      close("operator")  // It might count as silent before the next order.
       @lines.push("planned {name}")
       if @round is not none { @restart() }
     }
     :is_cancelled => {
-      _ = ask("CANCEL {name}")
+      _ = operator("CANCEL {name}")
+      close("operator")
       if @plan_count > 0 { @end("cancelled") }
     }
     :commits => {
@@ -1673,7 +1506,7 @@ test "whatever two machines go through, each logs what the limit allows and coun
   steps: List<(Machine, Trouble)>,
 ) {
   set_time_limit(120s)
-  scenarios.run(main, settings: ["--listen", "127.0.0.1:8090", "--silence-timeout", "24h"], () => {
+  with_server(["--silence-timeout", "24h"], () => {
     var diaries = Machine.all.map(machine => Diary { machine: machine.name })
     var next_step = Clock.monotonic()
     since = checkpoint()
@@ -1702,7 +1535,6 @@ test "whatever two machines go through, each logs what the limit allows and coun
 type Machine = m1 | m2
 type Place = Int where 0 <= it < 3  // An index into `stations`.
 type Answer = ready | confirm
-type Ending = kill | power_loss | shutdown
 
 // A plan, and a temperature that fits it. Either machine's changeover may ask for the spare press.
 table Recipe | is_on_spare: Bool | mold: Str | resin: Str | heat: Str | degrees: Str {
@@ -1741,12 +1573,7 @@ type Step =
 const model_silence = 75s
 const model_verify = 95s
 const model_welcome = "OK silence_ms=75000 verify_ms=95000\n"
-
-fn model_settings(is_planned_only: Bool) -> List<Text> {
-  var settings = listen_settings + ["--silence-timeout", "75s", "--verify-timeout", "95s"]
-  if is_planned_only { settings.push("--planned-only") }
-  settings
-}
+const model_timeouts: List<Text> = ["--silence-timeout", "75s", "--verify-timeout", "95s"]
 
 // One connection, with what it has had and should have had since it was last checked.
 data Link { got: Text = "", owed: Text = "", is_closed: Bool = false, should_close: Bool = false }
@@ -1839,7 +1666,7 @@ fn Model.press(self, recipe: Recipe) -> Text {
 }
 
 fn Model.plan(edit self, recipe: Recipe, other: Model) {
-  reply = ask("PLAN {@name} {@press(recipe)} {recipe.mold} {recipe.resin} {recipe.heat}")
+  reply = operator("PLAN {@name} {@press(recipe)} {recipe.mold} {recipe.resin} {recipe.heat}")
   if @announcement is not none {
     expect reply == if @is_cancelled { "ERR cancelled\n" } else { "ERR committed\n" }
   } else if recipe.is_on_spare
@@ -1857,7 +1684,7 @@ fn Model.plan(edit self, recipe: Recipe, other: Model) {
 }
 
 fn Model.cancel(edit self) {
-  reply = ask("CANCEL {@name}")
+  reply = operator("CANCEL {@name}")
   if @announcement is not none {
     expect reply == if @is_cancelled { "OK\n" } else { "ERR committed\n" }
   } else if @recipe is none {
@@ -2000,13 +1827,7 @@ fn Model.check_links(edit self) {
   @links.retain((_, link) => not link.is_closed)
 }
 
-fn ask(line: Str) -> Text {
-  reply = operator(line)
-  close("operator")
-  reply
-}
-
-fn ask_status(name: Str) -> List<Text> { ask("STATUS {name}").words().map(word => copy word) }
+fn ask_status(name: Str) -> List<Text> { operator("STATUS {name}").words().map(word => copy word) }
 
 fn Model.check_status(self) {
   words = ask_status(@name)
@@ -2041,20 +1862,14 @@ fn Model.check_status(self) {
 data Factory { models: List<Model>, minute_began: MonotonicTime }
 
 fn Factory.pass_minute(edit self) {
+  close("operator")  // It would count as silent by then.
   @minute_began += 1m
   wait(@minute_began - Clock.monotonic())
   for edit model in @models { model.follow_clock() }
 }
 
-fn end_server(ending: Ending) {
-  match ending {
-    :kill => kill()
-    :power_loss => power_loss()
-    :shutdown => send_sigterm()
-  }
-}
-
 fn Factory.restart_server(edit self, ending: Ending) {
+  close("operator")
   end_server(ending)
   for edit model in @models {
     for place in 0..3 { model.dismiss(place, "BYE shutdown\n") }
@@ -2063,7 +1878,9 @@ fn Factory.restart_server(edit self, ending: Ending) {
     model.links = Map()
   }
 
-  start(model_settings(@models[0].is_planned_only))
+  start_with(
+    if @models[0].is_planned_only { model_timeouts + planned_only } else { model_timeouts }
+  )
 }
 
 fn Factory.take_step(edit self, step: Step) {
@@ -2106,8 +1923,7 @@ fn Factory.take_step_now(edit self, step: Step) {
 }
 
 fn follow_model(steps: [Step]) {
-  settings = model_settings(false)
-  scenarios.run(main, settings: settings.map(setting => setting[..]), () => {
+  with_server(model_timeouts, () => {
     models = Machine.all.map(machine => Model { name: machine.name })
     var factory = Factory { models, minute_began: Clock.monotonic() }
     for machine in Machine.all { factory.take_step(:act(machine, :everyone_connects)) }
