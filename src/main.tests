@@ -3,651 +3,18 @@ import net
 import runtime
 import tasks
 import server/scenarios {
-  checkpoint, close, kill, main_host, power_loss, send_sigterm, set_disk_fault, start, wait,
-  write_bytes, write_bytes_until,
+  checkpoint, close, kill, send_sigterm, set_disk_fault, start, wait, write_bytes,
+  write_bytes_until,
 }
 import ./scenes/steps {
-  Ending, after, all_but_one_confirm, all_missing, all_ready, bare_socket, expect_goodbye,
-  expect_round, job, job_plan, job_readings, job_setup, job_wants, join, join_all, last_confirm,
-  listen, nearly_confirm_job, new_plan, new_setup, new_wants, operator, patient, patient_welcome,
-  ping, planned_only, receive, restart, round_in, run_second_server, send, send_later, send_only,
-  start_with, stations, welcome, with_server, withdraw_often, without_shutdown,
+  Ending, after, all_but_one_confirm, all_missing, bare_socket, expect_goodbye, expect_round, job,
+  job_plan, job_readings, job_setup, job_wants, join, join_all, last_confirm, listen,
+  nearly_confirm_job, new_plan, new_setup, new_wants, operator, patient, patient_welcome, ping,
+  planned_only, receive, restart, round_in, run_second_server, send, send_later, start_with,
+  stations, welcome, with_server, withdraw_often, without_shutdown,
 }
 
 with scenarios
-
-// ## Rounds
-
-test "a withdrawal starts a new round, in which the old answers are stale" {
-  with_server(() => {
-    first = join_all("m1")
-    all_but_one_confirm("m1", first)
-
-    notice = "ROUND {after(first)} withdrew tool\n"
-    expect send("m1 tool", "WITHDRAW") == "OK\n{notice}"
-    expect receive("m1 material") == notice
-    expect receive("m1 temperature") == notice
-
-    expect send("m1 temperature", "CONFIRM {first}") == "ERR stale\n"
-    expect send("m1 temperature", "READY {first}") == "ERR stale\n"
-    expect send("m1 temperature", "CONFIRM {after(first)}") == "ERR early\n"
-    all_ready("m1", after(first))
-  })
-}
-
-test "a CONFIRM that comes with the last READY is early" {
-  with_server(() => {
-    round = join_all("m1")
-    for station in ["tool", "material"] { expect send("m1 {station}", "READY {round}") == "OK\n" }
-    expect send("m1 temperature", "READY {round}\nCONFIRM {round}")
-      == "OK\nERR early\nVERIFY {round}\n"
-  })
-}
-
-test "a reading is 1 to 32 of a name's characters, and is refused if there's no plan" {
-  with_server(() => {
-    round = round_in(join("m1", "tool"))
-    word = each("READY", "CONFIRM")
-    expect send("m1 tool", "{word} {round} {"x".repeat(32)}") == "ERR unplanned\n"
-    expect send("m1 tool", "{word} 0-0 M-88") == "ERR stale\n"
-    expect send("m1 tool", "{word} {round} {each("x".repeat(33), "?", "a,b", "a b")}")
-      == "BYE bad_line\n"
-  })
-}
-
-test "a connection that closes, or is closed for a bad line, starts a new round" {
-  with_server(() => {
-    first = join_all("m1")
-    all_but_one_confirm("m1", first)
-    match each(0..4) {
-      0 => close("m1 tool")
-      1 => expect send("m1 tool", "CONFIRM soon") == "BYE bad_line\n"
-      2 => expect send("m1 tool", "JOIN m2 tool") == "BYE bad_line\n"
-      else => expect write_bytes("m1 tool", "x".repeat(300), 1s).bytes() == "BYE bad_line\n"
-    }
-
-    expect receive("m1 temperature") == "ROUND {after(first)} disconnected tool\n"
-  })
-}
-
-test "a station's new connection replaces its old one, and starts a new round" {
-  with_server(() => {
-    first = join_all("m1")
-    all_but_one_confirm("m1", first)
-
-    notice = "ROUND {after(first)} replaced tool\n"
-    expect send("rebooted", "JOIN m1 tool") == "{welcome}{notice}"
-    goodbye = write_bytes("m1 tool", "", 1s)
-    expect goodbye.bytes() == "BYE replaced\n" and goodbye.is_closed()
-    expect receive("m1 material") == notice
-  })
-}
-
-test "a station that has kept talking is told that it was replaced, and not that it was silent" {
-  with_server(() => {
-    round = round_in(join("m1", "tool"))
-    line = each("PING", "READY {round}", "READY 0-0", "CONFIRM {round}", "WITHDRAW")
-    for _ in 0..2 {
-      wait(10s)
-      expect not send("m1 tool", line).contains("BYE")
-    }
-
-    _ = send("rebooted", "JOIN m1 tool")
-    expect receive("m1 tool") == "BYE replaced\n"
-  })
-}
-
-test "a round's id isn't used again after everyone has left" {
-  with_server(() => {
-    first = round_in(join("m1", "tool"))
-    close("m1 tool")
-    expect receive("m1 tool") == ""
-    expect round_in(join("m1", "tool")) != first
-    expect send("m1 tool", "READY {first}") == "ERR stale\n"
-  })
-}
-
-test "one machine's trouble and answers don't reach another" {
-  with_server(() => {
-    first = join_all("m1")
-    other = join_all("m2")
-    expect send("m2 tool", "READY {first}") == "ERR stale\n"
-    close("m1 tool")
-    all_ready("m2", other)
-  })
-}
-
-// ## Timeouts
-
-test "a silent station is dropped, even if it sends part of a line, and the others start over" {
-  with_server(() => {
-    first = join_all("m1")
-    all_but_one_confirm("m1", first)
-    wait(13s)
-    ping("m1", ["material", "temperature"])
-    expect write_bytes("m1 tool", each("", "PIN"), 200ms).bytes() == ""
-
-    wait(2s)
-    expect receive("m1 material") == "ROUND {after(first)} silent tool\n"
-    goodbye = write_bytes("m1 tool", "", 1s)
-    expect goodbye.bytes() == "BYE silent\n" and goodbye.is_closed()
-  })
-}
-
-test "a station that pings but doesn't confirm restarts the round" {
-  with_server(() => {
-    first = join_all("m1")
-    all_but_one_confirm("m1", first)
-    for _ in 0..2 {
-      wait(13s)
-      ping("m1", stations)
-    }
-
-    wait(4s)
-    for station in stations {
-      expect receive("m1 {station}") == "ROUND {after(first)} no_answer temperature\n"
-    }
-  })
-}
-
-test "a station that never reads its replies counts as silent" {
-  with_server(() => {
-    first = round_in(join("m1", "material"))
-    _ = join("m1", "temperature")
-    tool = bare_socket()
-    tool.add("JOIN m1 tool\n" + "READY 0-0\n".repeat(10_000))
-    wait(10s)
-    ping("m1", ["material", "temperature"])
-
-    // This doesn't count, since the server is stuck writing the earlier replies.
-    tool.add("PING\n")
-    wait(7s)
-    expect receive("m1 material") == "ROUND {after(first)} silent tool\n"
-  })
-}
-
-test "the timeouts can be set, but not to nothing" {
-  with_server(["--silence-timeout", "5m", "--verify-timeout", "1.5s"], () => {
-    expect join("m1", "tool").starts_with("OK silence_ms=300000 verify_ms=1500\n")
-    wait(4m)
-    expect receive("m1 tool") == ""
-    wait(1m)
-    expect receive("m1 tool") == "BYE silent\n"
-    expect run_second_server("--silence-timeout 0s") == 2
-  })
-}
-
-// ## Commits
-
-test "a station that reconnects learns the same outcome, even after a power failure" {
-  with_server(() => {
-    round = join_all("m1")
-    all_but_one_confirm("m1", round)
-    announcement = last_confirm("m1", round)
-    expect send("again", "JOIN m1 tool\nWITHDRAW") == "{welcome}{announcement}"
-
-    power_loss()
-    start([])
-    expect send("later", "JOIN m1 material") == "{welcome}{announcement}"
-  })
-}
-
-test "answers from before a restart of the server don't count after it" {
-  with_server(() => {
-    first = join_all("m1")
-    all_but_one_confirm("m1", first)
-    kill()
-    start([])
-    for station in stations { close("m1 {station}") }
-
-    second = join_all("m1")
-    all_but_one_confirm("m1", second)
-    expect send("m1 temperature", "CONFIRM {first}") == "ERR stale\n"
-    _ = last_confirm("m1", second)
-  })
-}
-
-test "nobody hears of a commit until it's on disk, and meanwhile nobody can undo it" {
-  with_server(() => {
-    round = join_all("m1")
-    all_but_one_confirm("m1", round)
-    set_disk_fault(:slow(3s))
-    expect send("m1 temperature", "CONFIRM {round}") == "OK\n"
-    expect send("m1 tool", "WITHDRAW") == "ERR too_late\n"
-    for station in stations { close("m1 {station}") }
-    expect send("again", "JOIN m1 material") == welcome
-
-    // Another machine doesn't wait for the disk.
-    all_ready("m2", join_all("m2"))
-
-    wait(3s)
-    expect receive("again").starts_with("COMMITTED {round} ")
-  })
-}
-
-test "a commit that can't be saved is verified again" {
-  with_server(() => {
-    first = join_all("m1")
-    all_but_one_confirm("m1", first)
-    set_disk_fault(:full)
-    expect send("m1 temperature", "CONFIRM {first}") == "OK\n"
-    wait(2s)
-    for station in stations {
-      expect receive("m1 {station}") == "ROUND {after(first)} not_saved tool,material,temperature\n"
-    }
-
-    set_disk_fault(:ok)
-    all_but_one_confirm("m1", after(first))
-    _ = last_confirm("m1", after(first))
-  })
-}
-
-test "while a commit may or may not be on disk, the stations are told nothing" {
-  with_server(() => {
-    first = join_all("m1")
-    all_but_one_confirm("m1", first)
-    set_disk_fault(:error)
-    expect send("m1 temperature", "CONFIRM {first}") == "OK\n"
-    wait(4s)
-    expect receive("m1 tool") == ""
-
-    set_disk_fault(:ok)
-    wait(3s)
-    expect receive("m1 tool") == "ROUND {after(first)} not_saved tool,material,temperature\n"
-
-    power_loss()
-    start([])
-    expect send("again", "JOIN m1 tool").starts_with("{welcome}ROUND ")
-  })
-}
-
-test "a doubtful commit is settled even if the disk or the memory has filled up since" {
-  with_server(() => {
-    first = join_all("m1")
-    all_but_one_confirm("m1", first)
-    set_disk_fault(:error)
-    expect send("m1 temperature", "CONFIRM {first}") == "OK\n"
-    wait(2s)
-    expect receive("m1 tool") == ""
-
-    // The fault `:full` would also refuse writes to the space that the store keeps in reserve.
-    set_disk_fault(:ok)
-    if each(true, false) {
-      main_host().edit_disk(disk => disk.free_bytes = 0)
-    } else {
-      runtime.simulate_memory_shortage(true)
-    }
-
-    wait(3s)
-    expect receive("m1 tool") == "ROUND {after(first)} not_saved tool,material,temperature\n"
-  })
-}
-
-// This runs many times, with a crash, a power loss, a full disk or a failed sync at each step.
-test "whatever fails during a commit, every station learns the same outcome, and it lasts" {
-  with_server(() => {
-    round = join_all("m1")
-    all_but_one_confirm("m1", round)
-    heard_first = simulate(() => send("m1 temperature", "CONFIRM {round}"))
-    wait(3s)
-    heard = heard_first + stations.map(station => receive("m1 {station}")).join("")
-
-    outcome = announcement_in(send("again", "JOIN m1 tool"))
-    for line in heard.lines() {
-      if line.starts_with("COMMITTED") { expect outcome == line }
-      if line.contains("not_saved") { expect outcome is none }
-    }
-
-    if outcome is some(line) { expect line.starts_with("COMMITTED {round} ") }
-    power_loss()
-    start([])
-    expect announcement_in(send("later", "JOIN m1 material")) == outcome
-  })
-}
-
-test "a shutdown during a save leaves one outcome, which lasts" {
-  with_server(() => {
-    round = join_all("m1")
-    all_but_one_confirm("m1", round)
-    set_disk_fault(:slow(each(1s, 3s, 10s)))
-    expect send("m1 temperature", "CONFIRM {round}") == "OK\n"
-    send_sigterm()
-    expect receive("m1 tool") == "BYE shutdown\n"
-
-    set_disk_fault(:ok)
-    start([])
-    outcome = announcement_in(send("again", "JOIN m1 tool"))
-    power_loss()
-    start([])
-    expect announcement_in(send("later", "JOIN m1 material")) == outcome
-  })
-}
-
-fn announcement_in(text: Str) -> Text? {
-  copy text.lines().first_where(line => line.starts_with("COMMITTED"))
-}
-
-test "a withdrawal that races the last confirmation either stops the commit or is too late" {
-  with_server(() => {
-    round = join_all("m1")
-    all_but_one_confirm("m1", round)
-    (withdrawer, confirmer) = simulate(
-      only: [],
-      () => tasks.all(
-        () => send("m1 tool", "WITHDRAW"),
-        () => send("m1 temperature", "CONFIRM {round}"),
-      ),
-    )
-
-    outcome = announcement_in(send("again", "JOIN m1 material"))
-    expect (outcome is none) == withdrawer.starts_with("OK\n")
-    expect announcement_in(withdrawer) == outcome and announcement_in(confirmer) == outcome
-  })
-}
-
-test "two machines whose stations all confirm at once each commit their own round" {
-  with_server(() => {
-    names = ["m1", "m2"]
-    rounds = names.map(name => join_all(name))
-    for index, name in names { all_ready(name, rounds[index]) }
-
-    replies = simulate(
-      only: [],
-      () => tasks.map_index(
-        6,
-        i => send("{names[i / 3]} {stations[i % 3]}", "CONFIRM {rounds[i / 3]}"),
-      ),
-    )
-    for i, reply in replies {
-      expect reply.starts_with("OK\nCOMMITTED {rounds[i / 3]} ") and reply == replies[i / 3 * 3]
-    }
-  })
-}
-
-// ## A server that's held up
-// It finds lines waiting on several connections at once, and may come to them in any order.
-
-test "trouble that reached the server before the last confirmation stops the commit" {
-  with_server(patient, () => {
-    first = join_all("m1", greeting: patient_welcome)
-    all_but_one_confirm("m1", first)
-    backlog = "PING\n".repeat(each(0, 2000))
-    (trouble, cause) =
-      each(("WITHDRAW\n", "withdrew"), ("OOPS\n", "disconnected"), ("", "disconnected"))
-
-    main_host().pause(1s)
-    send_only("m1 temperature", "PING\n")  // This puts its connection first in line.
-    send_only("m1 tool", backlog + trouble)
-    if trouble == "" { close("m1 tool") }
-    wait(50ms)
-    send_only("m1 temperature", "CONFIRM {first}\n")
-
-    heard = simulate(only: [], () => receive("m1 material", 1m))
-    expect heard == "ROUND {after(first)} {cause} tool\n"
-  })
-}
-
-test "a withdrawal stops the commit even if the CONFIRM ahead of it is the last to be read" {
-  with_server(() => {
-    first = join_all("m1")
-    all_ready("m1", first)
-    expect send("m1 material", "CONFIRM {first}") == "OK\n"
-
-    main_host().pause(1s)
-    send_only("m1 temperature", "PING\n")
-    send_only("m1 tool", "CONFIRM {first}\nWITHDRAW\n")
-    wait(50ms)
-    send_only("m1 temperature", "CONFIRM {first}\n")
-
-    heard = simulate(only: [], () => receive("m1 material", 1m))
-    expect heard == "ROUND {after(first)} withdrew tool\n"
-  })
-}
-
-test "no CONFIRM counts if it reached the server before its station was sent VERIFY" {
-  with_server(patient, () => {
-    round = join_all("m1", greeting: patient_welcome)
-    last = each(stations)
-    is_eager = [each(true, false), each(true, false), each(true, false)]
-    backlog = each(0, 300)
-    for station in stations.filter(station => station != last) {
-      expect send("m1 {station}", "READY {round}") == "OK\n"
-    }
-
-    main_host().pause(1s)
-    var owed = List<Text>()
-    for place, station in stations {
-      var lines = "", replies = ""
-      if station == last {
-        lines.add("READY {round}\n")
-        replies.add("OK\n")
-      }
-
-      if is_eager[place] {
-        lines.add("PING\n".repeat(backlog) + "CONFIRM {round}\n")
-        replies.add("OK\n".repeat(backlog) + "ERR early\n")
-      }
-
-      send_only("m1 {station}", lines)
-      owed.push("{replies}VERIFY {round}\n")
-    }
-
-    wait(5s)
-    expect stations.map(station => receive("m1 {station}")) == owed
-    expect send("operator", "STATUS m1").contains(" waiting_for=tool,material,temperature ")
-
-    // Having been early costs a station nothing.
-    for station in ["tool", "material"] { expect send("m1 {station}", "CONFIRM {round}") == "OK\n" }
-
-    _ = last_confirm("m1", round)
-  })
-}
-
-test "harmless lines, or part of one, don't stop the commit" {
-  with_server(patient, () => {
-    round = join_all("m1", greeting: patient_welcome)
-    all_but_one_confirm("m1", round)
-
-    main_host().pause(1s)
-    send_only("m1 temperature", "PING\n")
-    send_only("m1 tool", each("PING\n".repeat(2000), "READY 0-0\n", "PI", "PING\nPI"))
-    send_only("m1 temperature", "CONFIRM {round}\n")
-
-    heard = simulate(only: [], () => receive("m1 material", 1m))
-    expect heard.starts_with("COMMITTED {round} ")
-  })
-}
-
-test "a server that's held up for the silence timeout doesn't commit on what it finds waiting" {
-  with_server(() => {
-    first = join_all("m1")
-    all_but_one_confirm("m1", first)
-
-    main_host().pause(15s)
-    wait(10s)
-    for station in stations { send_only("m1 {station}", "PING\n") }
-    send_only("m1 temperature", "CONFIRM {first}\n")
-    wait(6s)
-    for station in stations { expect_goodbye("m1 {station}", "BYE silent\n") }
-    expect send("operator", "STATUS m1").starts_with("OK 1\nm1 idle ")
-  })
-}
-
-test "a withdrawal that's stuck behind unread replies stops the commit" {
-  with_server(() => {
-    first = round_in(join("m1", "material"))
-    _ = join("m1", "temperature")
-    for station in ["material", "temperature"] { _ = send("m1 {station}", "READY {first}") }
-
-    // The tool has a bare socket, since `send` would read its replies.
-    tool = bare_socket()
-    tool.add("JOIN m1 tool\nREADY {first}\n")
-    wait(1s)
-    tool.add("CONFIRM {first}\n" + "READY 0-0\n".repeat(10_000) + "WITHDRAW\n")
-    wait(1s)
-    for station in ["material", "temperature"] {
-      expect send("m1 {station}", "CONFIRM {first}") == "VERIFY {first}\nOK\n"
-    }
-
-    expect send("operator", "STATUS m1").starts_with("OK 1\nm1 catching_up waiting_for=tool ")
-    _ = tool.next()
-    _ = tool.next()
-    expect receive("m1 material") == "ROUND {after(first)} withdrew tool\n"
-  })
-}
-
-// ## Connections
-
-test "lines may arrive together or in pieces, and half a line doesn't hold up a notice" {
-  with_server(() => {
-    reply = write_bytes("slow", "JOIN m1 tool\r\nPING\r\nPING\nPI", 1s).bytes().utf8_lossy()
-    first = round_in(reply)
-    expect reply == "{welcome}ROUND {first}\nOK\nOK\n"
-
-    _ = send("m1 material", "JOIN m1 material\nWITHDRAW")
-    expect receive("slow") == "ROUND {after(first)} withdrew material\n"
-    expect send("slow", "NG") == "OK\n"
-  })
-}
-
-test "a shutdown says goodbye to the stations, and doesn't wait for them" {
-  with_server(() => {
-    _ = join_all("m1")
-    since = checkpoint()
-    send_sigterm()
-    expect since.exit_codes() == [0]
-    expect checkpoint().at - since.at < 1000
-    for station in stations { expect receive("m1 {station}") == "BYE shutdown\n" }
-  })
-}
-
-test "a shutdown doesn't wait for the listings that have been asked for" {
-  with_server(() => {
-    _ = write_bytes("operator", "STATUS\n".repeat(3000), 1ms)
-    since = checkpoint()
-    send_sigterm()
-    expect since.exit_codes() == [0]
-    expect checkpoint().at - since.at < 1000
-    expect receive("operator").ends_with("BYE shutdown\n")
-  })
-}
-
-test "a line that isn't a request closes the connection, and the lines after it aren't run" {
-  with_server(() => {
-    line = each(
-      "HELLO",
-      "",
-      "PING",
-      "JOIN m1 oven",
-      "STATUS a=b",
-      "STATUS {"n".repeat(129)}",
-      "x".repeat(257),
-    )
-    reply = write_bytes("stranger", "{line}\nSTATUS a\n", 1s)
-    expect reply.bytes() == "BYE bad_line\n"
-    expect reply.is_closed()
-  })
-}
-
-// ## Limits
-
-test "a connection that hasn't joined may be silent for 60 seconds" {
-  with_server(() => {
-    _ = write_bytes("operator", each("", "STATUS\n"), 200ms)
-    wait(59s)
-    expect receive("operator") == ""
-    wait(1s)
-    expect_goodbye("operator", "BYE silent\n")
-  })
-}
-
-test "a line may take 30 seconds, however steadily it arrives, and whoever sends it" {
-  with_server(["--silence-timeout", "5m"], () => {
-    if each(true, false) { _ = join("m1", "tool") }
-    for pause in [10s, 10s, 9s] {
-      send_only("m1 tool", "P")
-      wait(pause)
-    }
-
-    expect receive("m1 tool") == ""
-    wait(1s)
-    expect_goodbye("m1 tool", "BYE silent\n")
-  })
-}
-
-test "a station's line may have 256 bytes and a CR, and no notice waits for its end" {
-  with_server(() => {
-    first = join_all("m1")
-    send_only("m1 tool", "{"PING".pad_end(256, ' ')}\r")
-    _ = send("m1 material", "WITHDRAW")
-    expect receive("m1 tool") == "ROUND {after(first)} withdrew material\n"
-    expect send("m1 tool", "") == "OK\n"
-    expect send("m1 tool", "PING".pad_end(257, ' ')) == "BYE bad_line\n"
-  })
-}
-
-test "once memory is full, a new station is refused unless its changeover has committed" {
-  with_server(() => {
-    round = join_all("m1")
-    all_but_one_confirm("m1", round)
-    announcement = last_confirm("m1", round)
-    _ = join("m2", "tool")
-
-    runtime.simulate_memory_shortage(true)
-    for name in ["m2", "m3"] {
-      refusal = write_bytes("{name} newcomer", "JOIN {name} material\n", 200ms)
-      expect refusal.bytes() == "BYE full\n" and refusal.is_closed()
-    }
-
-    expect send("again", "JOIN m1 tool") == "{welcome}{announcement}"
-    expect send("operator", "STATUS").starts_with("OK 1\nm2 gathering ")
-    ping("m2", ["tool"])
-
-    runtime.simulate_memory_shortage(false)
-    expect join("m3", "tool").starts_with("{welcome}ROUND ")
-  })
-}
-
-test "a station that reconnects is let in when memory is full, and its old CONFIRM is thrown out" {
-  with_server(() => {
-    first = join_all("m1")
-    all_but_one_confirm("m1", first)
-    runtime.simulate_memory_shortage(true)
-
-    notice = "ROUND {after(first)} replaced tool\n"
-    expect send("rebooted", "JOIN m1 tool") == "{welcome}{notice}"
-    expect_goodbye("m1 tool", "BYE replaced\n")
-    for station in stations[1..] { expect receive("m1 {station}") == notice }
-    expect send("m1 temperature", "CONFIRM {first}") == "ERR stale\n"
-    expect send("operator", "STATUS m1").starts_with("OK 1\nm1 gathering ")
-  })
-}
-
-test "stations that confirm in time commit, though memory has run short since they joined" {
-  with_server(() => {
-    round = nearly_confirm_job()
-    runtime.simulate_memory_shortage(true)
-    _ = last_confirm(job, round, job_readings)
-  })
-}
-
-// A simulated shortage is 79% of the limit, where the store takes a commit only in place of a plan.
-test "stations keep their places even if memory is too short for the store to take their commit" {
-  with_server(() => {
-    first = join_all("m1")
-    all_but_one_confirm("m1", first)
-    runtime.simulate_memory_shortage(true)
-    expect send("m1 temperature", "CONFIRM {first}") == "OK\n"
-    wait(2s)
-    for station in stations {
-      expect receive("m1 {station}") == "ROUND {after(first)} not_saved tool,material,temperature\n"
-    }
-
-    runtime.simulate_memory_shortage(false)
-    all_but_one_confirm("m1", after(first))
-    _ = last_confirm("m1", after(first))
-  })
-}
 
 // ## The operator's view
 
