@@ -1,26 +1,11 @@
 // The limit on logged restarts. log_model.tests checks it through any run of trouble.
 import server/scenarios { checkpoint, set_disk_fault, wait }
 import ./steps {
-  after, all_but_one_confirm, join, join_all, last_confirm, operator, patient, patient_welcome,
-  receive, round_in, send, stations, with_server, withdraw_often,
+  all_but_one_confirm, changeover_lines, join, join_all, last_confirm, operator, patient,
+  patient_welcome, receive, round_in, send, stations, with_server, withdraw_often, withdrawal_lines,
 }
 
 with scenarios
-
-// The log's lines for this many withdrawals, the first of which ends that round.
-fn withdrawal_lines(name: Str, station: Str, first: Str, count: Int) -> List<Text> {
-  var lines = List<Text>(), round = copy first
-  for _ in 0..count {
-    lines.push("restarted {name} {round}: withdrew {station}")
-    round = after(round)
-  }
-
-  lines
-}
-
-fn changeover_lines(since: scenarios.Checkpoint) -> List<Text> {
-  since.log_lines().filter(line => not line.starts_with("journal: "))
-}
 
 test "only 60 of a changeover's restarts are logged in a minute, and the rest are counted" {
   with_server(patient, () => {

@@ -181,6 +181,24 @@ pub fn expect_round(name: Str, wants: [Text], notice: Str) {
   }
 }
 
+// ## The log
+
+// What has been logged since the checkpoint, apart from the store's own lines.
+pub fn changeover_lines(since: scenarios.Checkpoint) -> List<Text> {
+  since.log_lines().filter(line => not line.starts_with("journal: "))
+}
+
+// The log's lines for this many withdrawals, the first of which ends that round.
+pub fn withdrawal_lines(name: Str, station: Str, first: Str, count: Int) -> List<Text> {
+  var lines = List<Text>(), round = copy first
+  for _ in 0..count {
+    lines.push("restarted {name} {round}: withdrew {station}")
+    round = after(round)
+  }
+
+  lines
+}
+
 // ## A planned job
 
 pub const job = "p7/1042"
