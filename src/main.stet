@@ -9,7 +9,7 @@ import server/listener
 import server/mailbox
 import server/saved_state
 import ./barrier { Timeouts }
-import ./commits { database }
+import ./ledger { database }
 import ./floor { Floor }
 import ./planner
 import ./protocol
@@ -19,13 +19,9 @@ import ./session
 import ./talk
 
 // The store changes in just these three ways, and only a Decision can undo a decided round.
-claim never uses saved_state.Database.change except [
-  commits.save,
-  commits.save_order,
-  commits.settle,
-]
+claim never uses saved_state.Database.change except [ledger.save, ledger.save_order, ledger.settle]
 
-claim never uses commits.save except [saver.run]
+claim never uses ledger.save except [saver.run]
 claim never uses saver.save except [recorder.record]
 claim never uses barrier.Barrier.reopen except [floor.reopen]
 
@@ -49,7 +45,7 @@ claim before run_listener(_, is_planned_only) {
 
 // Only a listing looks at every barrier or plan, and it waits for its turn.
 claim never uses floor.all_barriers except [talk.send_listing]
-claim never uses commits.all_plans except [talk.send_listing]
+claim never uses ledger.all_plans except [talk.send_listing]
 
 type Timeout = Duration where it >= 1ms, "must be at least 1ms"
 
@@ -88,7 +84,7 @@ fn main() {
   data: Path = options.data?.path() else "data"
   timeouts = Timeouts { silence: options.silence_timeout, verify: options.verify_timeout }
   with saved_state.Store = database.open_in(data, saved_state.Options {}),
-      commits.Saved = commits.snapshot(),
+      ledger.Saved = ledger.snapshot(),
       saver.Jobs = mailbox.new(),
       Floor = floor.new(timeouts),
       talk.ListingTurn = Semaphore.new(1) {

@@ -14,7 +14,7 @@ fn main_that_loses(order_line: Str) -> u8 {
   options = cli.read<Options>("mold-barrier")
   :order(name, order) = protocol.parse_request(order_line) else panic("not an order")
   with saved_state.Store = database.open_in("data"),
-      commits.Saved = commits.snapshot(),
+      ledger.Saved = ledger.snapshot(),
       saver.Jobs = mailbox.new(),
       Floor = floor.new(Timeouts { silence: 15s, verify: 30s }),
       talk.ListingTurn = Semaphore.new(1) {

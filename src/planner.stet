@@ -6,7 +6,7 @@ import error
 import server/config
 import server/listener
 import ./changeover { Name }
-import ./commits { Answer, Order }
+import ./ledger { Answer, Order }
 import ./floor
 import ./recorder
 import ./saver
@@ -14,11 +14,11 @@ import ./saver
 pub fn carry_out(name: Name, order: Order) -> Answer {
   // A barrier is forgotten, or given a plan, only by what's on disk for its own changeover.
   claim before floor.cancel(cancelled) {
-    cancelled == name and last commits.find(name) returned some(:cancelled(_))
+    cancelled == name and last ledger.find(name) returned some(:cancelled(_))
   }
 
   claim before floor.replan(planned, plan) {
-    planned == name and last commits.find_plan(name) returned some(plan)
+    planned == name and last ledger.find_plan(name) returned some(plan)
   }
 
   wait_for_outcome(name)
@@ -27,8 +27,8 @@ pub fn carry_out(name: Name, order: Order) -> Answer {
 
   // Once the operator has its answer, the stations and the status agree with it.
   wait_for_outcome(name)
-  if commits.find_plan(name) is some(plan) { floor.replan(name, plan) }
-  if commits.find(name) is some(:cancelled(_)) { floor.cancel(name) }
+  if ledger.find_plan(name) is some(plan) { floor.replan(name, plan) }
+  if ledger.find(name) is some(:cancelled(_)) { floor.cancel(name) }
   answer
 }
 
@@ -36,10 +36,10 @@ fn save(name: Name, order: Order) -> Answer {
   // The answer is the store's own, or else what's on disk once the save can't still take effect.
   claim if succeeds {
     (last saver.save_order(name, order, _) returned result)
-      or (last commits.answer_from_disk(name, order, _) returned result)
+      or (last ledger.answer_from_disk(name, order, _) returned result)
   }
 
-  claim before commits.answer_from_disk(_, _, _) {
+  claim before ledger.answer_from_disk(_, _, _) {
     saver.settle returned _
       or any saver.save_order(_, _, _) failed error.Error(e) { e.had_no_effect() }
   }
@@ -51,7 +51,7 @@ fn save(name: Name, order: Order) -> Answer {
       fail listener.EndReason.draining
     }
 
-    commits.answer_from_disk(name, order, has_memory)
+    ledger.answer_from_disk(name, order, has_memory)
   }
 }
 

@@ -1,7 +1,7 @@
 // The lines that clients and the server exchange. README.md describes the protocol.
 import ./barrier { Barrier, Message, Restart, Station, Timeouts }
 import ./changeover { Label, Name, Round }
-import ./commits { Answer, Order, Outcome }
+import ./ledger { Answer, Order, Outcome }
 import ./plan { Heat, Setup }
 
 pub const max_line_size = 256

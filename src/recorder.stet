@@ -2,7 +2,7 @@
 // depend on any station staying connected.
 import error
 import tasks
-import ./commits
+import ./ledger
 import ./floor { Decision }
 import ./saver
 
@@ -29,7 +29,7 @@ fn record(take decision: Decision) {
 
   // The stations start over only if the commit isn't on disk, and no save can still put it there.
   claim before floor.reopen(_, _) {
-    (last commits.find(own_name) returned none)
+    (last ledger.find(own_name) returned none)
       and (saver.save returned _
         or saver.settle returned _
         or any saver.save(_) failed error.Error(e) { e.had_no_effect() })
@@ -37,16 +37,16 @@ fn record(take decision: Decision) {
 
   // That goes by the latest facts: it saves once, then settles, and only then looks.
   claim before saver.save(_) {
-    saver.save never called and saver.settle never called and commits.find never called
+    saver.save never called and saver.settle never called and ledger.find never called
   }
 
   // A lost decision isn't saved again. If that failed, it would say nothing of the first try.
   claim before saver.save(_) { not (old decision).was_lost }
 
-  claim before saver.settle() { commits.find never called }
+  claim before saver.settle() { ledger.find never called }
 
   // A barrier is forgotten only once its outcome is on disk.
-  claim before floor.finish(_) { last commits.find(own_name) returned some(_) }
+  claim before floor.finish(_) { last ledger.find(own_name) returned some(_) }
 
   name = copy decision.verdict.name
   var is_in_doubt = decision.was_lost
@@ -64,8 +64,8 @@ fn record(take decision: Decision) {
   // While the commit may be on disk, the stations can be told neither to resume nor to start over.
   if is_in_doubt and not wait_until_settled() { return }
 
-  plan = commits.find_plan(name)
-  outcome = commits.find(name) else return floor.reopen(decision, plan)
+  plan = ledger.find_plan(name)
+  outcome = ledger.find(name) else return floor.reopen(decision, plan)
   if outcome is :committed(commit) {
     floor.log_outcome(name, "committed {name} {commit.round.id()}")
   }

@@ -7,18 +7,18 @@ import server/mailbox
 import server/saved_state
 import ./barrier { Message, Station, Timeouts }
 import ./changeover { Name, Round }
-import ./commits { Commit, Order, database }
+import ./ledger { Commit, Order, database }
 import ./floor { Floor, Member }
 import ./plan { Heat, Readings, Setup }
 
 with Fs, Disk, FileInfo, FileControl = FakeDisk.new()
 with saved_state.Store = database.open_in("data")
-with commits.Saved = commits.snapshot()
+with ledger.Saved = ledger.snapshot()
 with saver.Jobs = mailbox.new()
 with Floor = floor.new(Timeouts { silence: 1h, verify: 1h })
 
 fn join_all(name: Name) -> List<Member> {
-  Station.all.map(station => floor.join(name, station, commits.find_plan(name), Clock.monotonic()))
+  Station.all.map(station => floor.join(name, station, ledger.find_plan(name), Clock.monotonic()))
 }
 
 // Takes the members' current round as far as its decision, and returns it.
@@ -39,7 +39,7 @@ fn decide(members: [Member]) -> Round {
 }
 
 fn find_commit(name: Name) -> Commit? {
-  if commits.find(name) is some(:committed(commit)) { commit } else { none }
+  if ledger.find(name) is some(:committed(commit)) { commit } else { none }
 }
 
 fn lose_decision() {
@@ -78,7 +78,7 @@ test "wherever the recorder is stopped, a decided round is either committed or v
   run_until_stopped(1ms * each(0..12), run_with_saver)
   run_until_stopped(each(0s, 1s, 2s) + each(1ms, 3ms, 5ms), run_with_saver)
   run_for_a_while()
-  if commits.find("m1") is none {
+  if ledger.find("m1") is none {
     expect floor.find("m1")?.phase == :gathering
     round = decide(members)
     run_for_a_while()
@@ -105,7 +105,7 @@ test "a save that outlives the task that asked for it is over before the round i
     },
   )
   match floor.find("m1") {
-    some(barrier) => expect barrier.phase is :gathering and commits.find("m1") is none
+    some(barrier) => expect barrier.phase is :gathering and ledger.find("m1") is none
     none => expect find_commit("m1")?.round == round
   }
 }
@@ -136,7 +136,7 @@ test "a commit keeps its plan and readings, and closes the plan" {
   run_for_a_while()
   check = find_commit("m1")?.check else panic("it didn't commit with a plan")
   expected: Readings = ["M-88", "PP", "230"]
-  expect check.setup == setup and check.readings == expected and commits.find_plan("m1") is none
+  expect check.setup == setup and check.readings == expected and ledger.find_plan("m1") is none
 }
 
 test "a decided round doesn't commit if a plan has overtaken it, even one that its readings fit" {
@@ -146,9 +146,9 @@ test "a decided round doesn't commit if a plan has overtaken it, even one that i
   save_plan(Setup { ..setup, mold: "M-90" })
   save_plan(setup)
   run_for_a_while()
-  expect commits.find("m1") is none
+  expect ledger.find("m1") is none
   expect floor.find("m1")?.last_restart?.cause == :replanned
-  expect floor.find("m1")?.plan == commits.find_plan("m1")
+  expect floor.find("m1")?.plan == ledger.find_plan("m1")
 }
 
 test "a decided round doesn't commit if a cancellation has overtaken it, even one from a later plan" {
@@ -160,5 +160,5 @@ test "a decided round doesn't commit if a cancellation has overtaken it, even on
   save_order(:cancel)
   floor.cancel("m1")
   run_for_a_while()
-  expect commits.find("m1") is some(:cancelled(_)) and floor.find("m1") is none
+  expect ledger.find("m1") is some(:cancelled(_)) and floor.find("m1") is none
 }

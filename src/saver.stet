@@ -7,7 +7,7 @@ import tasks
 import server/config
 import server/mailbox
 import ./changeover { Name }
-import ./commits { Answer, Order, Saved, database }
+import ./ledger { Answer, Order, Saved, database }
 import ./floor { Decision, Verdict }
 
 const listener_ended = tasks.Notify.new()
@@ -28,7 +28,7 @@ pub fn max_saves() -> Int {
 }
 
 // ## The listener's thread
-// Each of these has the store's thread call its namesake in commits.stet, and ends as that does.
+// Each of these has the store's thread call its namesake in ledger.stet, and ends as that does.
 
 pub fn save(decision: Decision) { _ = hand_over(:commit(decision.verdict)) }
 
@@ -66,7 +66,7 @@ pub fn run() {
   with Saves = SaveCount {} {
     tasks.workers(max_tasks: max_saves(), next_job, work => {
       receipt = carry_out(work.job) catch e { :failed(e) }
-      commits.publish()
+      ledger.publish()
       Jobs.reply(work.ticket, receipt)
     })
   }
@@ -86,8 +86,8 @@ fn next_job() -> tasks.Next<Work> {
 fn carry_out(job: Job) -> Receipt {
   match job {
     :commit(verdict) => save_commit(verdict)
-    :order(name, order, has_memory) => return :answered(commits.save_order(name, order, has_memory))
-    :settle => commits.settle()
+    :order(name, order, has_memory) => return :answered(ledger.save_order(name, order, has_memory))
+    :settle => ledger.settle()
   }
 
   :done
@@ -96,9 +96,9 @@ fn carry_out(job: Job) -> Receipt {
 // A commit may use the store's reserve of memory, since it frees more than it takes: a barrier and
 // three connections. Its reserve of disk is left for cancelling and settling.
 fn save_commit(verdict: Verdict) {
-  commits.save(verdict, may_use_reserve: false) catch e {
+  ledger.save(verdict, may_use_reserve: false) catch e {
     if not e.had_no_effect() or config.has_memory_for_growth() { fail e }
-    commits.save(verdict, may_use_reserve: true)
+    ledger.save(verdict, may_use_reserve: true)
   }
 }
 

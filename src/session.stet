@@ -11,7 +11,7 @@ import server/config
 import server/listener
 import ./barrier { Station }
 import ./changeover { Name }
-import ./commits
+import ./ledger
 import ./floor { Floor, Member }
 import ./protocol
 import ./saver
@@ -24,23 +24,23 @@ pub fn serve_station(
 ) {
   // A station joins only its own changeover, and only if that has no outcome.
   claim before floor.join(joined, seated, _, _) {
-    joined == name and seated == station and last commits.find(name) returned none
+    joined == name and seated == station and last ledger.find(name) returned none
   }
 
   // However this ends, no old connection is left speaking for the station: the barrier hears of the
   // JOIN, unless the changeover is over, or can't have begun, or the station has no seat in it.
   claim floor.join called
-    or (last commits.find(name) returned some(_))
+    or (last ledger.find(name) returned some(_))
     or refuse_unplanned called
     or (last floor.find(name) returned found and found?.seat(station) is none)
 
   // The only outcome that it's told of is the one that's on disk for its changeover.
-  claim before protocol.announcement(outcome) { last commits.find(name) returned some(outcome) }
+  claim before protocol.announcement(outcome) { last ledger.find(name) returned some(outcome) }
 
   // Its barrier is only given the plan that's on disk for its changeover.
-  claim before floor.join(_, _, plan, _) { last commits.find_plan(name) returned plan }
+  claim before floor.join(_, _, plan, _) { last ledger.find_plan(name) returned plan }
   claim before floor.replan(planned, plan) {
-    planned == name and last commits.find_plan(name) returned some(plan)
+    planned == name and last ledger.find_plan(name) returned some(plan)
   }
 
   // With --planned-only, no station is seated without a plan, so no barrier starts without one.
@@ -49,13 +49,13 @@ pub fn serve_station(
   // Only that option refuses a station, and never one that has a plan or an outcome to learn of.
   claim before refuse_unplanned(_, _, _) {
     is_planned_only
-      and (last commits.find(name) returned none)
-      and (last commits.find_plan(name) returned none)
+      and (last ledger.find(name) returned none)
+      and (last ledger.find_plan(name) returned none)
   }
 
   // An outcome that's saved between the two lookups can't hide behind the plan that it closed.
   claim before refuse_unplanned(_, _, _) {
-    after commits.find_plan(_) returned _ { commits.find(name) returned none }
+    after ledger.find_plan(_) returned _ { ledger.find(name) returned none }
   }
 
   // A refused JOIN changes no barrier and saves nothing.
@@ -74,8 +74,8 @@ pub fn serve_station(
   timeouts = floor.timeouts()
 
   // Nothing waits between these and the join, so a barrier that was cleared away doesn't come back.
-  open_plan = commits.find_plan(name)
-  if commits.find(name) is some(outcome) {
+  open_plan = ledger.find_plan(name)
+  if ledger.find(name) is some(outcome) {
     return connection.send(protocol.welcome(timeouts) + protocol.announcement(outcome))
   }
 
@@ -98,9 +98,7 @@ pub fn serve_station(
   var last_prompt = ""
   loop {
     connection.mark_idle()
-    if commits.find(name) is some(outcome) {
-      return connection.send(protocol.announcement(outcome))
-    }
+    if ledger.find(name) is some(outcome) { return connection.send(protocol.announcement(outcome)) }
 
     if listener.is_draining() { fail listener.EndReason.draining }
     barrier = member.barrier() else {
@@ -110,7 +108,7 @@ pub fn serve_station(
 
     // The task that saves a plan passes it on, but it may be stopped first if memory is short.
     if barrier.phase is not :decided
-        and commits.find_plan(name) is some(plan)
+        and ledger.find_plan(name) is some(plan)
         and barrier.plan != plan {
       floor.replan(name, plan)
       continue

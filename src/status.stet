@@ -1,7 +1,7 @@
 // What an operator sees: a line for each changeover, saying who's holding it up.
 import ./barrier { Barrier, Station }
 import ./changeover { Label, Name }
-import ./commits { Outcome }
+import ./ledger { Outcome }
 import ./floor
 import ./listing_room
 import ./plan { Plan, Setup }
@@ -19,19 +19,19 @@ pub unique type Listing {
   began: MonotonicTime,
   header: Text,
   barriers: List<Frozen<floor.Entry>>,  // Those that are left, with the next one last.
-  plans: commits.OpenPlans,
+  plans: ledger.OpenPlans,
   last_name: Name? = none,
   pub readonly is_done: Bool = false,
 }
 
 // Returns none if there's no memory for it now.
 pub fn of_all() -> Listing? {
-  part_memory = min(commits.plan_count() * memory_per_item, part_size * 2)
+  part_memory = min(ledger.plan_count() * memory_per_item, part_size * 2)
   room = try listing_room.find(floor.barrier_count() * memory_per_item + part_memory)
 
   var barriers = floor.all_barriers()
   barriers.sort_with((first, second) => first.name > second.name)
-  plans = commits.all_plans()
+  plans = ledger.all_plans()
   header = "OK {plans.size() + barriers.count(entry => not plans.has(entry.name))}\n"
   Listing { room, began: Clock.monotonic(), header, barriers, plans }
 }
@@ -62,8 +62,8 @@ fn Listing.next_changeover(edit self) -> (Name, Text)? {
 }
 
 pub fn of_one(name: Name) -> Text {
-  plan = commits.find_plan(name)
-  description = if commits.find(name) is some(outcome) {
+  plan = ledger.find_plan(name)
+  description = if ledger.find(name) is some(outcome) {
     describe_outcome(outcome)
   } else if floor.find(name) is some(barrier) {
     describe(barrier, Clock.monotonic())
