@@ -33,6 +33,9 @@ pub type Answer =
   | unplanned
   | not_saved
 
+// How memory stood when an order was given. If it's full, no plan is made or changed.
+pub type Memory = has_room | full
+
 data PlanIndexes { machine: store.Index<Label> }
 
 PlanIndexes is store.Indexes<Name, Plan> {
@@ -43,7 +46,7 @@ pub type State {
   commits: store.Table<Name, Commit> = store.Table(),
   cancellations: store.Table<Name, Cancellation> = store.Table(),
   plans: store.Table<Name, Plan, store.InMemory, PlanIndexes> = store.Table(),  // The open ones.
-  settle_count: Int = 0,  // This only gives `settle` something to write.
+  settle_count: Int = 0,  // This only gives `write_marker` something to write.
 }
 
 pub State is store.Tables
@@ -149,10 +152,10 @@ pub fn OpenPlans.after(self, name: Name?) -> (Name, Plan)? {
   @rows.all().after(name).limit(1).to_list().pop()
 }
 
-// Saves the commit of a decided round, unless an operator's order has overtaken it, and returns
+// Writes the commit of a decided round, unless an operator's order has overtaken it, and returns
 // once it's on disk. If this fails, the commit may still have been saved, unless the failure says
 // that it had no effect.
-pub fn save(verdict: Verdict, may_use_reserve: Bool) {
+pub fn write_commit(verdict: Verdict, may_use_reserve: Bool) {
   database.change(rules.no_caller(), (state, tx) => {
     // All that's added is the decided round, under its own changeover's name.
     claim identical(state.cancellations, old state.cancellations)
@@ -184,7 +187,7 @@ fn commit_of(verdict: Verdict, at: Moment) -> Commit {
 }
 
 // Returns the answer to an order that changes nothing, or none if it has to be carried out.
-fn State.answer_to(self, name: Name, order: Order, has_memory: Bool) -> Answer? {
+fn State.answer_to(self, name: Name, order: Order, memory: Memory) -> Answer? {
   if @commits.has(name) { return :committed }
   if @cancellations.has(name) {
     return if order is :cancel { :ok } else { :cancelled }
@@ -197,16 +200,16 @@ fn State.answer_to(self, name: Name, order: Order, has_memory: Bool) -> Answer? 
     return :busy(other)
   }
 
-  if not has_memory or (current is none and @plans.size() >= max_open_plans) { return :full }
+  if memory is :full or (current is none and @plans.size() >= max_open_plans) { return :full }
   none
 }
 
-fn State.carry_out(
+fn State.apply_order(
   edit self,
   edit tx: saved_state.Tx,
   name: Name,
   order: Order,
-  has_memory: Bool,
+  memory: Memory,
 ) -> Answer {
   // An operator can rely on its answer: after OK the order is in force, and a refusal changes
   // nothing.
@@ -225,7 +228,7 @@ fn State.carry_out(
   claim @cancellations.differs_only_at(old @cancellations, name)
   claim order is :cancel or identical(@cancellations, old @cancellations)
 
-  if @answer_to(name, order, has_memory) is some(answer) { return answer }
+  if @answer_to(name, order, memory) is some(answer) { return answer }
 
   match order {
     :plan(setup) => {
@@ -252,24 +255,24 @@ spec fn State.has_in_force(self, name: Name, order: Order) -> Bool {
   }
 }
 
-// Carries out an order, and returns once all that the answer rests on is on disk. If this fails,
+// Writes an order, and returns once all that the answer rests on is on disk. If this fails,
 // the order may still have been saved, unless the failure says that it had no effect.
-pub fn save_order(name: Name, order: Order, has_memory: Bool) -> Answer {
+pub fn write_order(name: Name, order: Order, memory: Memory) -> Answer {
   database.change(rules.no_caller(), (state, tx) => {
     claim identical(state.commits, old state.commits)
 
-    state.carry_out(edit tx, name, order, has_memory)
+    state.apply_order(edit tx, name, order, memory)
   })
 }
 
 // Answers an order by what's on disk, once its save has failed and can no longer take effect.
-pub fn answer_from_disk(name: Name, order: Order, has_memory: Bool) -> Answer {
-  Saved.state().answer_to(name, order, has_memory) else :not_saved
+pub fn answer_from_disk(name: Name, order: Order, memory: Memory) -> Answer {
+  Saved.state().answer_to(name, order, memory) else :not_saved
 }
 
-// Settles the earlier saves that ended in doubt. Changes reach the disk in order, so once this one
-// has, each of those is either there for `find` to see, or gone for good.
-pub fn settle() {
+// Writes a change that means nothing, to settle the earlier ones that ended in doubt. Changes reach
+// the disk in order, so once this has, each of those is either there for `find` to see, or gone.
+pub fn write_marker() {
   database.change(rules.no_caller(), (state, tx) => {
     claim identical(state.commits, old state.commits) and identical(state.plans, old state.plans)
     claim identical(state.cancellations, old state.cancellations)

@@ -67,19 +67,19 @@ test "the store refuses to lose a plan, or to open one that's over or on a busy 
   expect not is_allowed(state => state.plans.put("other", Plan { setup }))
 }
 
-fn State.plan_on(edit self, name: Name, machine: Label, has_memory: Bool = true) -> Answer {
+fn State.plan_on(edit self, name: Name, machine: Label, memory: Memory = :has_room) -> Answer {
   var tx = saved_state.fake_tx("", Moment.epoch())
-  @carry_out(edit tx, name, :plan(Setup { ..setup, machine }), has_memory)
+  @apply_order(edit tx, name, :plan(Setup { ..setup, machine }), memory)
 }
 
 test "a plan gets the first refusal that applies, and a repeat changes nothing" {
   var state = sample()
-  has_memory = each(true, false)
-  expect state.plan_on("press-1", "p7", has_memory) == :committed
-  expect state.plan_on("dropped", "p7", has_memory) == :cancelled
-  expect state.plan_on("other", "p7", has_memory) == :busy("planned")
-  expect state.plan_on("planned", "p7", has_memory) == :ok
-  expect state.plan_on(each("planned", "other"), "p8", false) == :full
+  memory = each(Memory.all)
+  expect state.plan_on("press-1", "p7", memory) == :committed
+  expect state.plan_on("dropped", "p7", memory) == :cancelled
+  expect state.plan_on("other", "p7", memory) == :busy("planned")
+  expect state.plan_on("planned", "p7", memory) == :ok
+  expect state.plan_on(each("planned", "other"), "p8", :full) == :full
   expect state.plans.all().to_list() == sample().plans.all().to_list()
 }
 

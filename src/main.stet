@@ -19,10 +19,14 @@ import ./session
 import ./talk
 
 // The store changes in just these three ways, and only a Decision can undo a decided round.
-claim never uses saved_state.Database.change except [ledger.save, ledger.save_order, ledger.settle]
+claim never uses saved_state.Database.change except [
+  ledger.write_commit,
+  ledger.write_order,
+  ledger.write_marker,
+]
 
-claim never uses ledger.save except [saver.run]
-claim never uses saver.save except [recorder.record]
+claim never uses ledger.write_commit except [saver.run]
+claim never uses saver.save_commit except [recorder.record]
 claim never uses barrier.Barrier.reopen except [floor.reopen]
 
 // Each of these has one caller, so the claims there can't be bypassed.

@@ -23,7 +23,7 @@ fn main_that_loses(order_line: Str) -> u8 {
         () => run_listener(options.listen, options.planned_only),
         () => {
           _ = tasks.sleep(5s)
-          _ = saver.save_order(name, order, true) catch _ { panic("it wasn't saved") }
+          _ = saver.save_order(name, order, :has_room) catch _ { panic("it wasn't saved") }
         },
       )
     })

@@ -6,9 +6,8 @@ import error
 import server/config
 import server/listener
 import ./changeover { Name }
-import ./ledger { Answer, Order }
+import ./ledger { Answer, Memory, Order }
 import ./floor
-import ./recorder
 import ./saver
 
 pub fn carry_out(name: Name, order: Order) -> Answer {
@@ -22,7 +21,7 @@ pub fn carry_out(name: Name, order: Order) -> Answer {
   }
 
   wait_for_outcome(name)
-  answer = save(name, order)
+  answer = save_and_answer(name, order)
   if answer is :called_off { floor.log_outcome(name, "cancelled {name}") }
 
   // Once the operator has its answer, the stations and the status agree with it.
@@ -32,7 +31,7 @@ pub fn carry_out(name: Name, order: Order) -> Answer {
   answer
 }
 
-fn save(name: Name, order: Order) -> Answer {
+fn save_and_answer(name: Name, order: Order) -> Answer {
   // The answer is the store's own, or else what's on disk once the save can't still take effect.
   claim if succeeds {
     (last saver.save_order(name, order, _) returned result)
@@ -44,14 +43,12 @@ fn save(name: Name, order: Order) -> Answer {
       or any saver.save_order(_, _, _) failed error.Error(e) { e.had_no_effect() }
   }
 
-  has_memory = config.has_memory_for_growth()
-  saver.save_order(name, order, has_memory) catch e {
+  memory: Memory = if config.has_memory_for_growth() { :has_room } else { :full }
+  saver.save_order(name, order, memory) catch e {
     Log.line("can't save an order for {name}: {e}")
-    if not e.had_no_effect() and not recorder.wait_until_settled() {
-      fail listener.EndReason.draining
-    }
+    if not e.had_no_effect() and not saver.wait_until_settled() { fail listener.EndReason.draining }
 
-    ledger.answer_from_disk(name, order, has_memory)
+    ledger.answer_from_disk(name, order, memory)
   }
 }
 

@@ -30,18 +30,18 @@ fn record(take decision: Decision) {
   // The stations start over only if the commit isn't on disk, and no save can still put it there.
   claim before floor.reopen(_, _) {
     (last ledger.find(own_name) returned none)
-      and (saver.save returned _
+      and (saver.save_commit returned _
         or saver.settle returned _
-        or any saver.save(_) failed error.Error(e) { e.had_no_effect() })
+        or any saver.save_commit(_) failed error.Error(e) { e.had_no_effect() })
   }
 
   // That goes by the latest facts: it saves once, then settles, and only then looks.
-  claim before saver.save(_) {
-    saver.save never called and saver.settle never called and ledger.find never called
+  claim before saver.save_commit(_) {
+    saver.save_commit never called and saver.settle never called and ledger.find never called
   }
 
   // A lost decision isn't saved again. If that failed, it would say nothing of the first try.
-  claim before saver.save(_) { not (old decision).was_lost }
+  claim before saver.save_commit(_) { not (old decision).was_lost }
 
   claim before saver.settle() { ledger.find never called }
 
@@ -54,7 +54,7 @@ fn record(take decision: Decision) {
     // Whatever stopped the last task would probably stop this one too.
     if tasks.sleep(pause_after_failure) is not :woke { return }
   } else {
-    saver.save(decision) catch e {
+    saver.save_commit(decision) catch e {
       Log.line("can't save the commit of {name}: {e}")
       if tasks.sleep(pause_after_failure) is not :woke { return }
       is_in_doubt = not e.had_no_effect()
@@ -62,7 +62,7 @@ fn record(take decision: Decision) {
   }
 
   // While the commit may be on disk, the stations can be told neither to resume nor to start over.
-  if is_in_doubt and not wait_until_settled() { return }
+  if is_in_doubt and not saver.wait_until_settled() { return }
 
   plan = ledger.find_plan(name)
   outcome = ledger.find(name) else return floor.reopen(decision, plan)
@@ -71,16 +71,4 @@ fn record(take decision: Decision) {
   }
 
   floor.finish(decision)
-}
-
-// Returns false if the server is stopping. Its next run then goes by what it finds on disk.
-pub fn wait_until_settled() -> Bool {
-  loop {
-    saver.settle() catch _ {
-      if tasks.sleep(pause_after_failure) is not :woke { return false }
-      continue
-    }
-
-    return true
-  }
 }

@@ -1,5 +1,12 @@
-// Makes every change to the store, on a thread of its own. The store sometimes waits for the disk
+// Makes every change to the ledger, on a thread of its own. The store sometimes waits for the disk
 // on its caller's thread, as when it rewrites its files, so the listener's thread never calls it.
+//
+// The recorder and the planner call the functions on the left, which hand a job to the store's
+// thread. That calls the one on the right, and reports how it ended.
+//
+//     save_commit   :commit   ledger.write_commit
+//     save_order    :order    ledger.write_order
+//     settle        :settle   ledger.write_marker
 import cores
 import error
 import runtime
@@ -7,7 +14,7 @@ import tasks
 import server/config
 import server/mailbox
 import ./changeover { Name }
-import ./ledger { Answer, Order, Saved, database }
+import ./ledger { Answer, Memory, Order, database }
 import ./floor { Decision, Verdict }
 
 const listener_ended = tasks.Notify.new()
@@ -17,7 +24,9 @@ const save_ended = tasks.Notify.new()
 // may be one for each of these in the memory limit, and the rest wait in line, which costs little.
 const memory_per_save = 2 << 20
 
-type Job = commit(Verdict) | order(Name, Order, Bool) | settle
+const settle_interval = 1s  // How often to try, while the disk fails.
+
+type Job = commit(Verdict) | order(Name, Order, Memory) | settle
 type Receipt = done | answered(Answer) | failed(error.Error)
 
 pub locked port Jobs = mailbox.Mailbox<Job, Receipt>
@@ -28,16 +37,29 @@ pub fn max_saves() -> Int {
 }
 
 // ## The listener's thread
-// Each of these has the store's thread call its namesake in ledger.stet, and ends as that does.
+// If a save fails, it may still have taken effect, unless the failure says that it had none.
 
-pub fn save(decision: Decision) { _ = hand_over(:commit(decision.verdict)) }
+pub fn save_commit(decision: Decision) { _ = hand_over(:commit(decision.verdict)) }
 
-pub fn save_order(name: Name, order: Order, has_memory: Bool) -> Answer {
-  :answered(answer) = hand_over(:order(name, order, has_memory)) else panic("an order is answered")
+pub fn save_order(name: Name, order: Order, memory: Memory) -> Answer {
+  :answered(answer) = hand_over(:order(name, order, memory)) else panic("an order is answered")
   answer
 }
 
-pub fn settle() { _ = hand_over(:settle) }
+// Waits until each save that ended in doubt is either on disk or gone for good. Returns false if
+// the server is stopping. Its next run then goes by what it finds on disk.
+pub fn wait_until_settled() -> Bool {
+  loop {
+    settle() catch _ {
+      if tasks.sleep(settle_interval) is not :woke { return false }
+      continue
+    }
+
+    return true
+  }
+}
+
+fn settle() { _ = hand_over(:settle) }
 
 fn hand_over(take job: Job) -> Receipt {
   receipt = mailbox.call(Jobs, job)
@@ -65,7 +87,7 @@ pub fn run_beside(serve: concurrent fn()) {
 pub fn run() {
   with Saves = SaveCount {} {
     tasks.workers(max_tasks: max_saves(), next_job, work => {
-      receipt = carry_out(work.job) catch e { :failed(e) }
+      receipt = do_job(work.job) catch e { :failed(e) }
       ledger.publish()
       Jobs.reply(work.ticket, receipt)
     })
@@ -83,11 +105,11 @@ fn next_job() -> tasks.Next<Work> {
   :ok(Work { ticket, job, save: none })
 }
 
-fn carry_out(job: Job) -> Receipt {
+fn do_job(job: Job) -> Receipt {
   match job {
-    :commit(verdict) => save_commit(verdict)
-    :order(name, order, has_memory) => return :answered(ledger.save_order(name, order, has_memory))
-    :settle => ledger.settle()
+    :commit(verdict) => commit_with_reserve(verdict)
+    :order(name, order, memory) => return :answered(ledger.write_order(name, order, memory))
+    :settle => ledger.write_marker()
   }
 
   :done
@@ -95,10 +117,10 @@ fn carry_out(job: Job) -> Receipt {
 
 // A commit may use the store's reserve of memory, since it frees more than it takes: a barrier and
 // three connections. Its reserve of disk is left for cancelling and settling.
-fn save_commit(verdict: Verdict) {
-  ledger.save(verdict, may_use_reserve: false) catch e {
+fn commit_with_reserve(verdict: Verdict) {
+  ledger.write_commit(verdict, may_use_reserve: false) catch e {
     if not e.had_no_effect() or config.has_memory_for_growth() { fail e }
-    ledger.save(verdict, may_use_reserve: true)
+    ledger.write_commit(verdict, may_use_reserve: true)
   }
 }
 
