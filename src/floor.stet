@@ -7,9 +7,8 @@
 import tasks
 import ./barrier { Barrier, Message, Reply, SessionId, Station, Timeouts }
 import ./changeover { Name, Round, Series }
+import ./changeover_log
 import ./plan { Plan, Readings }
-import ./protocol
-import ./restart_log { RestartLog }
 
 const barrier_changed = tasks.Notify.new()
 const round_decided = tasks.Notify.new()
@@ -23,7 +22,6 @@ pub shared port Floor = State {
   next_session,
   put,
   remove,
-  log_outcome,
   take_decided,
   take_lost,
 }
@@ -37,7 +35,6 @@ pub type State {
   to_save: Deque<Name> = Deque(),  // The barriers that are decided, until the recorder takes them.
   holders: Map<Name, tasks.UnitId> = Map(),  // The task that has each of the others' Decision.
   put_count: Int = 0,
-  restarts: RestartLog = RestartLog(),
 }
 
 pub fn new(timeouts: Timeouts) -> State { State { timeouts } }
@@ -59,12 +56,7 @@ fn State.put(edit self, name: Name, take barrier: Barrier) {
 
   @put_count += 1
   if @barriers.get(name)?.barrier is some(before) {
-    if barrier.round != before.round and barrier.last_restart is some(restart) {
-      culprits = protocol.culprits(restart)
-      line: LogLine = "restarted {name} {before.round.id()}: {restart.cause.name} {culprits}"
-      @restarts.add(name, barrier.phase_began, line)
-    }
-
+    changeover_log.barrier_changed(name, before, barrier)
     if before.phase is not :decided and barrier.phase is :decided {
       @to_save.push_back(name)
       round_decided.wake_all()
@@ -73,7 +65,6 @@ fn State.put(edit self, name: Name, take barrier: Barrier) {
 
   if barrier.phase is not :decided { @holders.swap_remove(name) }
   if barrier.is_abandoned() {
-    if barrier.plan is none { @restarts.close(name) }  // The changeover is forgotten.
     @barriers.swap_remove(name)
   } else {
     @barriers[name] = Frozen.of(Entry { name, barrier })
@@ -87,16 +78,8 @@ fn State.remove(edit self, name: Name) {
 
   @holders.swap_remove(name)
   @barriers.swap_remove(name)
-  @restarts.close(name)
+  changeover_log.forget(name)
   changes_to(name).wake_all()
-}
-
-// The store doesn't log an outcome, since the count of skipped restarts has to come first.
-fn State.log_outcome(edit self, name: Name, line: LogLine) {
-  claim identical(@barriers, old @barriers)
-
-  @restarts.close(name)
-  Log.line(line)
 }
 
 // Every changeover but this one has the barrier that it had before.
@@ -115,8 +98,6 @@ fn update<R: Owned>(name: Name, change: pure fn(edit Barrier) -> R) -> R? {
   Floor.put(name, barrier)
   outcome
 }
-
-pub fn log_outcome(name: Name, line: LogLine) { Floor.log_outcome(name, line) }
 
 pub fn timeouts() -> Timeouts { Floor.get_timeouts() }
 

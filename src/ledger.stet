@@ -8,6 +8,7 @@ import server/saved_state
 import server/store
 import ./barrier { Station }
 import ./changeover { Label, Name, Round }
+import ./changeover_log
 import ./floor { Verdict }
 import ./plan { Plan, Readings, Setup }
 
@@ -233,9 +234,7 @@ fn State.apply_order(
   match order {
     :plan(setup) => {
       @plans.put(name, Plan { setup, revision: (@plans.get(name)?.revision else 0) + 1 })
-      tx.log_after_commit(
-        "planned {name} {setup.machine} {setup.mold} {setup.resin} {setup.heat.range()}"
-      )
+      tx.log_after_commit(changeover_log.planned_line(name, setup))
       :ok
     }
     :cancel => {

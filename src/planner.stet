@@ -6,8 +6,9 @@ import error
 import server/config
 import server/listener
 import ./changeover { Name }
-import ./ledger { Answer, Memory, Order }
+import ./changeover_log
 import ./floor
+import ./ledger { Answer, Memory, Order }
 import ./saver
 
 pub fn carry_out(name: Name, order: Order) -> Answer {
@@ -22,7 +23,7 @@ pub fn carry_out(name: Name, order: Order) -> Answer {
 
   wait_for_outcome(name)
   answer = save_and_answer(name, order)
-  if answer is :called_off { floor.log_outcome(name, "cancelled {name}") }
+  if answer is :called_off { changeover_log.cancelled(name) }
 
   // Once the operator has its answer, the stations and the status agree with it.
   wait_for_outcome(name)
@@ -45,7 +46,7 @@ fn save_and_answer(name: Name, order: Order) -> Answer {
 
   memory: Memory = if config.has_memory_for_growth() { :has_room } else { :full }
   saver.save_order(name, order, memory) catch e {
-    Log.line("can't save an order for {name}: {e}")
+    changeover_log.order_failed(name, e)
     if not e.had_no_effect() and not saver.wait_until_settled() { fail listener.EndReason.draining }
 
     ledger.answer_from_disk(name, order, memory)

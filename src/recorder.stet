@@ -2,8 +2,9 @@
 // depend on any station staying connected.
 import error
 import tasks
-import ./ledger
+import ./changeover_log
 import ./floor { Decision }
+import ./ledger
 import ./saver
 
 // Without this pause, stations that answer at once would spin through rounds on a full disk.
@@ -55,7 +56,7 @@ fn record(take decision: Decision) {
     if tasks.sleep(pause_after_failure) is not :woke { return }
   } else {
     saver.save_commit(decision) catch e {
-      Log.line("can't save the commit of {name}: {e}")
+      changeover_log.commit_failed(name, e)
       if tasks.sleep(pause_after_failure) is not :woke { return }
       is_in_doubt = not e.had_no_effect()
     }
@@ -66,9 +67,6 @@ fn record(take decision: Decision) {
 
   plan = ledger.find_plan(name)
   outcome = ledger.find(name) else return floor.reopen(decision, plan)
-  if outcome is :committed(commit) {
-    floor.log_outcome(name, "committed {name} {commit.round.id()}")
-  }
-
+  if outcome is :committed(commit) { changeover_log.committed(name, commit.round) }
   floor.finish(decision)
 }

@@ -6,13 +6,13 @@
 // Each of a barrier's sessions wakes at its deadlines, so one that's stuck in a write can't keep
 // the others waiting.
 import net
-import system
 import server/config
 import server/listener
 import ./barrier { Station }
 import ./changeover { Name }
-import ./ledger
+import ./changeover_log
 import ./floor { Floor, Member }
+import ./ledger
 import ./protocol
 import ./saver
 
@@ -158,8 +158,7 @@ pub fn serve_station(
 }
 
 fn refuse_unplanned(edit connection: listener.Connection, name: Name, station: Station) {
-  // The log would put a long name in quotes, though every name is one harmless word.
-  Log.line("refused {system.unquoted_line(name)} {station.name}: unplanned")
+  changeover_log.refused_as_unplanned(name, station)
   connection.send("BYE unplanned\n")
 }
 
