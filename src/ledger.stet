@@ -20,19 +20,12 @@ pub data Check { setup: Setup, readings: Readings }
 pub data Cancellation { setup: Setup, at: Moment }
 pub type Outcome = committed(Commit) | cancelled(Cancellation)
 
-// What an operator may ask for, and what it's told. `called_off` is the OK of the CANCEL that made
-// the cancellation, and not of a repeat.
+// What an operator may ask for, and what it's told.
 pub type Order = plan(Setup) | cancel
+pub type Answer = ok | committed | cancelled | busy(Name) | full | unplanned | not_saved
 
-pub type Answer =
-  | ok
-  | called_off
-  | committed
-  | cancelled
-  | busy(Name)
-  | full
-  | unplanned
-  | not_saved
+// What came of an order. A repeat gets OK too, but only the first makes a change.
+pub data Ruling { answer: Answer, made_change: Bool }
 
 // How memory stood when an order was given. If it's full, no plan is made or changed.
 pub type Memory = has_room | full
@@ -211,17 +204,14 @@ fn State.apply_order(
   name: Name,
   order: Order,
   memory: Memory,
-) -> Answer {
+) -> Ruling {
   // An operator can rely on its answer: after OK the order is in force, and a refusal changes
   // nothing.
-  claim if result is :ok | :called_off {
-    @has_in_force(name, order)
-  } else {
-    identical(self, old self)
-  }
+  claim if result.answer is :ok { @has_in_force(name, order) } else { not result.made_change }
+  claim result.made_change or identical(self, old self)
 
-  // Just one CANCEL is told that it made the cancellation, so that's logged once.
-  claim (result is :called_off)
+  // Just one CANCEL makes the cancellation.
+  claim (order is :cancel and result.made_change)
     == ((old @cancellations).row(name) is none and @cancellations.row(name) is not none)
 
   // No order reaches another changeover, and a PLAN cancels nothing.
@@ -229,22 +219,24 @@ fn State.apply_order(
   claim @cancellations.differs_only_at(old @cancellations, name)
   claim order is :cancel or identical(@cancellations, old @cancellations)
 
-  if @answer_to(name, order, memory) is some(answer) { return answer }
+  if @answer_to(name, order, memory) is some(answer) {
+    return Ruling { answer, made_change: false }
+  }
 
   match order {
     :plan(setup) => {
       @plans.put(name, Plan { setup, revision: (@plans.get(name)?.revision else 0) + 1 })
       tx.log_after_commit(changeover_log.planned_line(name, setup))
-      :ok
     }
     :cancel => {
       tx.allow_when_full()  // It only trades a plan for a cancellation.
       plan = @plans.get(name) else panic("only an open plan is cancelled")
       @cancellations.insert(name, Cancellation { setup: plan.setup, at: tx.now })
       @plans.remove(name)
-      :called_off
     }
   }
+
+  Ruling { answer: :ok, made_change: true }
 }
 
 spec fn State.has_in_force(self, name: Name, order: Order) -> Bool {
@@ -256,7 +248,7 @@ spec fn State.has_in_force(self, name: Name, order: Order) -> Bool {
 
 // Writes an order, and returns once all that the answer rests on is on disk. If this fails,
 // the order may still have been saved, unless the failure says that it had no effect.
-pub fn write_order(name: Name, order: Order, memory: Memory) -> Answer {
+pub fn write_order(name: Name, order: Order, memory: Memory) -> Ruling {
   database.change(rules.no_caller(), (state, tx) => {
     claim identical(state.commits, old state.commits)
 

@@ -69,7 +69,7 @@ test "the store refuses to lose a plan, or to open one that's over or on a busy 
 
 fn State.plan_on(edit self, name: Name, machine: Label, memory: Memory = :has_room) -> Answer {
   var tx = saved_state.fake_tx("", Moment.epoch())
-  @apply_order(edit tx, name, :plan(Setup { ..setup, machine }), memory)
+  @apply_order(edit tx, name, :plan(Setup { ..setup, machine }), memory).answer
 }
 
 test "a plan gets the first refusal that applies, and a repeat changes nothing" {

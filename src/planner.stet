@@ -23,7 +23,6 @@ pub fn carry_out(name: Name, order: Order) -> Answer {
 
   wait_for_outcome(name)
   answer = save_and_answer(name, order)
-  if answer is :called_off { changeover_log.cancelled(name) }
 
   // Once the operator has its answer, the stations and the status agree with it.
   wait_for_outcome(name)
@@ -35,7 +34,7 @@ pub fn carry_out(name: Name, order: Order) -> Answer {
 fn save_and_answer(name: Name, order: Order) -> Answer {
   // The answer is the store's own, or else what's on disk once the save can't still take effect.
   claim if succeeds {
-    (last saver.save_order(name, order, _) returned result)
+    (last saver.save_order(name, order, _) returned ruled and ruled.answer == result)
       or (last ledger.answer_from_disk(name, order, _) returned result)
   }
 
@@ -45,12 +44,15 @@ fn save_and_answer(name: Name, order: Order) -> Answer {
   }
 
   memory: Memory = if config.has_memory_for_growth() { :has_room } else { :full }
-  saver.save_order(name, order, memory) catch e {
+  ruling = saver.save_order(name, order, memory) catch e {
     changeover_log.order_failed(name, e)
     if not e.had_no_effect() and not saver.wait_until_settled() { fail listener.EndReason.draining }
 
-    ledger.answer_from_disk(name, order, memory)
+    return ledger.answer_from_disk(name, order, memory)
   }
+
+  if order is :cancel and ruling.made_change { changeover_log.cancelled(name) }
+  ruling.answer
 }
 
 fn wait_for_outcome(name: Name) {

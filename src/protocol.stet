@@ -51,7 +51,7 @@ pub fn welcome(timeouts: Timeouts) -> Text {
 
 pub fn reply_to_order(answer: Answer) -> Text {
   match answer {
-    :ok | :called_off => "OK\n"
+    :ok => "OK\n"
     :committed => "ERR committed\n"
     :cancelled => "ERR cancelled\n"
     :busy(other) => "ERR busy {other}\n"

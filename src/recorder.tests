@@ -123,8 +123,8 @@ test "a decision isn't left waiting for memory, whether or not it was lost" {
 const setup = Setup { machine: "p7", mold: "M-88", resin: "PP", heat: Heat { low: 225, high: 235 } }
 
 fn save_order(order: Order) {
-  answer = tasks.cancel_when(() => saver.save_order("m1", order, :has_room), saver.run)
-  expect answer == if order is :cancel { :called_off } else { :ok }
+  ruling = tasks.cancel_when(() => saver.save_order("m1", order, :has_room), saver.run)
+  expect ruling.answer is :ok and ruling.made_change
 }
 
 fn save_plan(planned: Setup) { save_order(:plan(planned)) }

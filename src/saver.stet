@@ -14,7 +14,7 @@ import tasks
 import server/config
 import server/mailbox
 import ./changeover { Name }
-import ./ledger { Answer, Memory, Order, database }
+import ./ledger { Memory, Order, Ruling, database }
 import ./floor { Decision, Verdict }
 
 const listener_ended = tasks.Notify.new()
@@ -27,7 +27,7 @@ const memory_per_save = 2 << 20
 const settle_interval = 1s  // How often to try, while the disk fails.
 
 type Job = commit(Verdict) | order(Name, Order, Memory) | settle
-type Receipt = done | answered(Answer) | failed(error.Error)
+type Receipt = done | ruled(Ruling) | failed(error.Error)
 
 pub locked port Jobs = mailbox.Mailbox<Job, Receipt>
 
@@ -41,9 +41,9 @@ pub fn max_saves() -> Int {
 
 pub fn save_commit(decision: Decision) { _ = hand_over(:commit(decision.verdict)) }
 
-pub fn save_order(name: Name, order: Order, memory: Memory) -> Answer {
-  :answered(answer) = hand_over(:order(name, order, memory)) else panic("an order is answered")
-  answer
+pub fn save_order(name: Name, order: Order, memory: Memory) -> Ruling {
+  :ruled(ruling) = hand_over(:order(name, order, memory)) else panic("an order is ruled on")
+  ruling
 }
 
 // Waits until each save that ended in doubt is either on disk or gone for good. Returns false if
@@ -108,7 +108,7 @@ fn next_job() -> tasks.Next<Work> {
 fn do_job(job: Job) -> Receipt {
   match job {
     :commit(verdict) => commit_with_reserve(verdict)
-    :order(name, order, memory) => return :answered(ledger.write_order(name, order, memory))
+    :order(name, order, memory) => return :ruled(ledger.write_order(name, order, memory))
     :settle => ledger.write_marker()
   }
 
