@@ -270,5 +270,5 @@ main.stet starts the server. talk.stet takes each connection, and passes it to s
 station, or status.stet and planner.stet for an operator, using protocol.stet's lines.
 listing_room.stet says whether a listing fits in memory, and plan.stet which readings fit a plan.
 floor.stet holds every barrier in memory, and logs their restarts through changeover_log.stet.
-recorder.stet saves their decisions in ledger.stet's store, which also has the plans and
-cancellations, and which saver.stet runs on a thread of its own.
+decisions.stet hands their decisions to recorder.stet, which saves them in ledger.stet's store. That
+also has the plans and cancellations, and saver.stet runs on a thread of its own.

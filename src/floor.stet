@@ -6,25 +6,14 @@
 // has been worked out on a copy.
 import tasks
 import ./barrier { Barrier, Message, Reply, SessionId, Station, Timeouts }
-import ./changeover { Name, Round, Series }
+import ./changeover { Name, Series }
 import ./changeover_log
-import ./plan { Plan, Readings }
+import ./decisions
+import ./plan { Plan }
 
 const barrier_changed = tasks.Notify.new()
-const round_decided = tasks.Notify.new()
-const lost_decision_interval = 1s  // How often to look for one.
 
-pub shared port Floor = State {
-  get_timeouts,
-  get,
-  entries,
-  size,
-  next_session,
-  put,
-  remove,
-  take_decided,
-  take_lost,
-}
+pub shared port Floor = State { get_timeouts, get, entries, size, next_session, put, remove }
 
 // Each is replaced whole, so a listing can keep the one that it found without a copy.
 pub data Entry { name: Name, barrier: Barrier }
@@ -32,9 +21,7 @@ pub data Entry { name: Name, barrier: Barrier }
 pub type State {
   timeouts: Timeouts,
   barriers: Map<Name, Frozen<Entry>> = Map(),
-  to_save: Deque<Name> = Deque(),  // The barriers that are decided, until the recorder takes them.
-  holders: Map<Name, tasks.UnitId> = Map(),  // The task that has each of the others' Decision.
-  put_count: Int = 0,
+  session_count: Int = 0,
 }
 
 pub fn new(timeouts: Timeouts) -> State { State { timeouts } }
@@ -47,23 +34,23 @@ fn State.entries(self) -> List<Frozen<Entry>> { @barriers.values() }
 
 fn State.size(self) -> Size { @barriers.size }
 
-// Each JOIN ends in a `put`, so no two get the same id.
-fn State.next_session(self) -> SessionId { SessionId(@put_count) }
+fn State.next_session(edit self) -> SessionId {
+  claim identical(@barriers, old @barriers)
 
-// Every change to a barrier ends here.
+  @session_count += 1
+  SessionId(@session_count)
+}
+
+// Every change to a barrier ends here or in `remove`. The log and the queue of decisions are told
+// in the same call, so that a task that's stopped can't leave them behind.
 fn State.put(edit self, name: Name, take barrier: Barrier) {
   claim @leaves_others_alone(old self, name)
 
-  @put_count += 1
   if @barriers.get(name)?.barrier is some(before) {
     changeover_log.barrier_changed(name, before, barrier)
-    if before.phase is not :decided and barrier.phase is :decided {
-      @to_save.push_back(name)
-      round_decided.wake_all()
-    }
+    decisions.barrier_changed(name, before, barrier)
   }
 
-  if barrier.phase is not :decided { @holders.swap_remove(name) }
   if barrier.is_abandoned() {
     @barriers.swap_remove(name)
   } else {
@@ -76,9 +63,9 @@ fn State.put(edit self, name: Name, take barrier: Barrier) {
 fn State.remove(edit self, name: Name) {
   claim @leaves_others_alone(old self, name)
 
-  @holders.swap_remove(name)
-  @barriers.swap_remove(name)
   changeover_log.forget(name)
+  decisions.forget(name)
+  @barriers.swap_remove(name)
   changes_to(name).wake_all()
 }
 
@@ -119,8 +106,13 @@ pub fn replan(name: Name, plan: Plan) {
   _ = update(name, barrier => barrier.replan(plan, now))
 }
 
+pub fn reopen(name: Name, plan: Plan?) {
+  now = Clock.monotonic()
+  _ = update(name, barrier => barrier.reopen(plan, now))
+}
+
 // Forgets a barrier whose cancellation is on disk, which is where its stations will then find it.
-// One that's decided is left for `finish`.
+// One that's decided is left for `decisions.finish`.
 pub fn cancel(name: Name) {
   claim before Floor.remove(removed) { removed == name }
 
@@ -191,88 +183,4 @@ pub fn Member.catch_up(self, now: MonotonicTime) {
 pub fn Member.barrier(self) -> Barrier? {
   barrier = try find(@name)
   if barrier.is_seated(@station, @session) { barrier } else { none }
-}
-
-// ## Decisions
-
-// The right to commit one round of one changeover. Only this module can make one, it can't be
-// copied, and `finish` and `reopen` use it up. Until then, its barrier stays decided.
-pub unique type Decision {
-  pub readonly verdict: Verdict,
-  pub readonly was_lost: Bool,  // An earlier task had it, and may or may not have saved the commit.
-}
-
-// What was decided, which is copied to the store's thread.
-pub type Verdict {
-  pub readonly name: Name,
-  pub readonly round: Round,
-  pub readonly plan: Plan?,
-  pub readonly readings: Readings,
-}
-  claim if @plan is some(plan) {
-    every station: Station { plan.setup.is_met_by(station, @readings[Int(station)]) }
-  }
-
-fn State.take_decided(edit self, holder: tasks.UnitId) -> Name? {
-  claim identical(@barriers, old @barriers)
-
-  name = try @to_save.pop_front()
-  @holders[name] = holder
-  name
-}
-
-// When memory is short, the runtime may stop a task at any point, and its cleanups too, so this
-// looks for what it leaves behind.
-fn State.take_lost(edit self, holder: tasks.UnitId) -> Name? {
-  claim identical(@barriers, old @barriers)
-
-  for name, edit task in @holders {
-    if task.has_ended() {
-      task = holder
-      return name
-    }
-  }
-
-  none
-}
-
-fn decision_of(name: Name, was_lost: Bool) -> Decision {
-  claim last find(result.verdict.name) returned some(decided)
-    and decided.phase is :decided
-    and decided.round == result.verdict.round
-    and decided.plan == result.verdict.plan
-    and decided.confirmed == result.verdict.readings
-
-  barrier = find(name) else panic("a barrier stays until its decision is used up")
-  if barrier.phase is not :decided { panic("only a decided barrier has a decision") }
-  verdict = Verdict { name, round: barrier.round, plan: barrier.plan, readings: barrier.confirmed }
-  Decision { verdict, was_lost }
-}
-
-pub fn next_decision() -> tasks.Next<Decision> {
-  holder = tasks.current_unit()
-  round_decided.wait_for_item(
-    () => Floor.take_decided(holder).map(name => decision_of(name, was_lost: false))
-  )
-}
-
-// Waits for a decision whose task has ended without using it up.
-pub fn next_lost_decision() -> tasks.Next<Decision> {
-  holder = tasks.current_unit()
-  loop {
-    if Floor.take_lost(holder) is some(name) { return :ok(decision_of(name, was_lost: true)) }
-    if tasks.sleep(lost_decision_interval) is not :woke { return :done }
-  }
-}
-
-// Forgets a barrier whose outcome is on disk, which is where its stations will then find it.
-pub fn finish(take decision: Decision) {
-  claim before Floor.remove(removed) { removed == (old decision).verdict.name }
-
-  Floor.remove(decision.verdict.name)
-}
-
-pub fn reopen(take decision: Decision, plan: Plan?) {
-  now = Clock.monotonic()
-  _ = update(decision.verdict.name, barrier => barrier.reopen(plan, now))
 }

@@ -9,7 +9,7 @@ import server/store
 import ./barrier { Station }
 import ./changeover { Label, Name, Round }
 import ./changeover_log
-import ./floor { Verdict }
+import ./decisions { Verdict }
 import ./plan { Plan, Readings, Setup }
 
 const max_open_plans = 10_000

@@ -9,8 +9,9 @@ import server/listener
 import server/mailbox
 import server/saved_state
 import ./barrier { Timeouts }
-import ./ledger { database }
+import ./decisions
 import ./floor { Floor }
+import ./ledger { database }
 import ./planner
 import ./protocol
 import ./recorder
@@ -35,11 +36,12 @@ claim never uses floor.Member.ask except [session.serve_station]
 claim never uses barrier.Barrier.catch_up except [floor.Member.catch_up]
 claim never uses floor.Member.catch_up except [session.serve_station]
 claim never uses Floor.put except [floor.update, floor.join]
-claim never uses Floor.remove except [floor.finish, floor.cancel]
+claim never uses Floor.remove except [decisions.finish, floor.cancel]
 claim never uses floor.join except [session.serve_station]
 claim never uses protocol.announcement except [session.serve_station]
-claim never uses floor.reopen except [recorder.record]
-claim never uses floor.finish except [recorder.record]
+claim never uses floor.reopen except [decisions.give_up]
+claim never uses decisions.give_up except [recorder.record]
+claim never uses decisions.finish except [recorder.record]
 claim never uses floor.cancel except [planner.carry_out]
 
 // The option reaches every JOIN.

@@ -3,7 +3,7 @@
 import error
 import tasks
 import ./changeover_log
-import ./floor { Decision }
+import ./decisions { Decision }
 import ./ledger
 import ./saver
 
@@ -12,14 +12,10 @@ const pause_after_failure = 1s
 
 pub fn run() {
   _ = tasks.all(
+    () => tasks.workers(max_tasks: saver.max_saves(), decisions.next, decision => record(decision)),
     () => tasks.workers(
       max_tasks: saver.max_saves(),
-      floor.next_decision,
-      decision => record(decision),
-    ),
-    () => tasks.workers(
-      max_tasks: saver.max_saves(),
-      floor.next_lost_decision,
+      decisions.next_lost,
       decision => record(decision),
     ),
   )
@@ -29,7 +25,7 @@ fn record(take decision: Decision) {
   spec own_name = (old decision).verdict.name
 
   // The stations start over only if the commit isn't on disk, and no save can still put it there.
-  claim before floor.reopen(_, _) {
+  claim before decisions.give_up(_, _) {
     (last ledger.find(own_name) returned none)
       and (saver.save_commit returned _
         or saver.settle returned _
@@ -47,7 +43,7 @@ fn record(take decision: Decision) {
   claim before saver.settle() { ledger.find never called }
 
   // A barrier is forgotten only once its outcome is on disk.
-  claim before floor.finish(_) { last ledger.find(own_name) returned some(_) }
+  claim before decisions.finish(_) { last ledger.find(own_name) returned some(_) }
 
   name = copy decision.verdict.name
   var is_in_doubt = decision.was_lost
@@ -66,7 +62,7 @@ fn record(take decision: Decision) {
   if is_in_doubt and not saver.wait_until_settled() { return }
 
   plan = ledger.find_plan(name)
-  outcome = ledger.find(name) else return floor.reopen(decision, plan)
+  outcome = ledger.find(name) else return decisions.give_up(decision, plan)
   if outcome is :committed(commit) { changeover_log.committed(name, commit.round) }
-  floor.finish(decision)
+  decisions.finish(decision)
 }

@@ -44,7 +44,7 @@ fn find_commit(name: Name) -> Commit? {
 
 fn lose_decision() {
   tasks.isolated(() => {
-    if floor.next_decision() is :ok(_) { panic("out of memory") }
+    if decisions.next() is :ok(_) { panic("out of memory") }
   }) catch tasks.StopReport(_) {}
 }
 

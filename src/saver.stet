@@ -14,8 +14,8 @@ import tasks
 import server/config
 import server/mailbox
 import ./changeover { Name }
+import ./decisions { Decision, Verdict }
 import ./ledger { Memory, Order, Ruling, database }
-import ./floor { Decision, Verdict }
 
 const listener_ended = tasks.Notify.new()
 const save_ended = tasks.Notify.new()
