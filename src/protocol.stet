@@ -1,12 +1,13 @@
-// The lines that clients and the server exchange. README.md describes the protocol.
-import ./barrier { Barrier, Message, Restart, Station, Timeouts }
+// The lines that clients and the server exchange, apart from the status, which status.stet words.
+// README.md describes the protocol.
+import ./barrier { Barrier, Message, Reply, Restart, Station, Timeouts }
 import ./changeover { Label, Name, Round }
 import ./ledger { Answer, Order, Outcome }
 import ./plan { Heat, Setup }
 
 pub const max_line_size = 256
-pub const bad_line = "BYE bad_line\n"
-pub const silent = "BYE silent\n"
+
+// ## What clients send
 
 // What a connection may ask before it has joined a changeover.
 pub type Request = join(Name, Station) | status | status_of(Name) | order(Name, Order)
@@ -44,9 +45,22 @@ pub fn parse_message(line: [u8]) -> Message? {
   }
 }
 
+// ## What the server sends
+
 // The reply to a JOIN, from which a station can tell how often to ping.
 pub fn welcome(timeouts: Timeouts) -> Text {
   "OK silence_ms={timeouts.silence.ms()} verify_ms={timeouts.verify.ms()}\n"
+}
+
+// A connection that has lost its seat gets no reply, but a goodbye.
+pub table reply_to_station(reply: Reply) -> Str? {
+  :ok        => "OK\n"
+  :stale     => "ERR stale\n"
+  :early     => "ERR early\n"
+  :mismatch  => "ERR mismatch\n"
+  :unplanned => "ERR unplanned\n"
+  :too_late  => "ERR too_late\n"
+  :unseated  => none
 }
 
 pub fn reply_to_order(answer: Answer) -> Text {
@@ -88,6 +102,18 @@ pub fn announcement(outcome: Outcome) -> Text {
     :committed(commit) => "COMMITTED {commit.round.id()} {commit.at}\n"
     :cancelled(cancellation) => "CANCELLED {cancellation.at}\n"
   }
+}
+
+// Why the server is closing a connection that it hasn't told of an outcome.
+pub type Goodbye = silent | replaced | bad_line | unplanned | full | shutdown
+
+pub table goodbye(reason: Goodbye) -> Str {
+  :silent    => "BYE silent\n"
+  :replaced  => "BYE replaced\n"
+  :bad_line  => "BYE bad_line\n"
+  :unplanned => "BYE unplanned\n"
+  :full      => "BYE full\n"
+  :shutdown  => "BYE shutdown\n"
 }
 
 pub fn culprits(restart: Restart) -> Text {

@@ -103,7 +103,7 @@ pub fn serve_station(
     if listener.is_draining() { fail listener.EndReason.draining }
     barrier = member.barrier() else {
       was_silent = Clock.monotonic() - heard_at >= timeouts.silence
-      return connection.send(if was_silent { protocol.silent } else { "BYE replaced\n" })
+      return connection.send(protocol.goodbye(if was_silent { :silent } else { :replaced }))
     }
 
     // The task that saves a plan passes it on, but it may be stopped first if memory is short.
@@ -141,25 +141,19 @@ pub fn serve_station(
     }
 
     line = next_line(edit connection, member, prompt, time_left) else continue
-    message = protocol.parse_message(line) else return connection.send(protocol.bad_line)
-    now = Clock.monotonic()
-    match member.say(message, now) {
-      :ok => connection.send("OK\n")
-      :stale => connection.send("ERR stale\n")
-      :early => connection.send("ERR early\n")
-      :mismatch => connection.send("ERR mismatch\n")
-      :unplanned => connection.send("ERR unplanned\n")
-      :too_late => connection.send("ERR too_late\n")
-      :unseated => continue  // The top of the loop says why.
-    }
+    message = protocol.parse_message(line) else return connection.send(protocol.goodbye(:bad_line))
 
+    // If it has lost its seat, the top of the loop says why.
+    now = Clock.monotonic()
+    reply = protocol.reply_to_station(member.say(message, now)) else continue
+    connection.send(reply)
     heard_at = now
   }
 }
 
 fn refuse_unplanned(edit connection: listener.Connection, name: Name, station: Station) {
   changeover_log.refused_as_unplanned(name, station)
-  connection.send("BYE unplanned\n")
+  connection.send(protocol.goodbye(:unplanned))
 }
 
 // Returns the station's next line, or none if there may be something else to do first.

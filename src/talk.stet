@@ -25,7 +25,8 @@ pub fn handle_connection(edit connection: listener.Connection, is_planned_only: 
     line = connection.read_line(protocol.max_line_size)
 
     // The client may be speaking some other protocol, so its later lines mustn't run as requests.
-    request = protocol.parse_request(line) else return connection.send(protocol.bad_line)
+    request = protocol.parse_request(line) else return connection.send(protocol.goodbye(:bad_line))
+
     match request {
       :join(name, station) => {
         return session.serve_station(edit connection, name, station, is_planned_only)
@@ -79,13 +80,13 @@ fn in_turn<R: Owned>(pause: Duration, work: fn() -> R fails listener.EndReason) 
 
 // The listener calls this whenever a connection ends, unless handle_connection returned normally.
 pub fn send_goodbye(socket: net.Conn, reason: listener.EndReason) {
-  goodbye: Str = match reason {
-    :full => "BYE full\n"
-    :idle => protocol.silent
-    :draining => "BYE shutdown\n"
-    :too_long => protocol.bad_line
+  goodbye: protocol.Goodbye = match reason {
+    :full => :full
+    :idle => :silent
+    :draining => :shutdown
+    :too_long => :bad_line
     :stopped(_) | :closed | :aborted => return
   }
 
-  _ = Net.write(socket, goodbye)
+  _ = Net.write(socket, protocol.goodbye(goodbye))
 }
