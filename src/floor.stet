@@ -132,6 +132,8 @@ pub unique type Member {
 
 // The plan is for a new barrier. One that exists gets its plans from `replan` and `reopen`.
 pub fn join(name: Name, station: Station, plan: Plan?, now: MonotonicTime) -> Member {
+  claim result.name == name and result.station == station
+
   // The barrier that's kept has the station in a new seat, with no answer.
   claim if succeeds {
     Floor.put called

@@ -19,7 +19,10 @@ import ./saver
 import ./session
 import ./talk
 
-// The store changes in just these three ways, and only a Decision can undo a decided round.
+// Each function below is reached only through those listed for it, so that no new caller can
+// bypass their claims.
+
+// The ledger changes in just three ways, each of which is a job on the store's thread.
 claim never uses saved_state.Database.change except [
   ledger.write_commit,
   ledger.write_order,
@@ -28,21 +31,28 @@ claim never uses saved_state.Database.change except [
 
 claim never uses ledger.write_commit except [saver.run]
 claim never uses saver.save_commit except [recorder.record]
+
+// Only the recorder uses up a Decision, and only that can undo a decided round.
+claim never uses decisions.finish except [recorder.record]
+claim never uses decisions.give_up except [recorder.record]
+claim never uses floor.reopen except [decisions.give_up]
 claim never uses barrier.Barrier.reopen except [floor.reopen]
 
-// Each of these has one caller, so the claims there can't be bypassed.
-claim never uses barrier.Barrier.ask except [floor.Member.ask]
-claim never uses floor.Member.ask except [session.serve_station]
-claim never uses barrier.Barrier.catch_up except [floor.Member.catch_up]
-claim never uses floor.Member.catch_up except [session.serve_station]
+// A barrier is changed or cleared away only by these, and only that changes the queue of decisions.
 claim never uses Floor.put except [floor.update, floor.join]
 claim never uses Floor.remove except [decisions.finish, floor.cancel]
-claim never uses floor.join except [session.serve_station]
-claim never uses protocol.announcement except [session.serve_station]
-claim never uses floor.reopen except [decisions.give_up]
-claim never uses decisions.give_up except [recorder.record]
-claim never uses decisions.finish except [recorder.record]
 claim never uses floor.cancel except [planner.carry_out]
+claim never uses floor.replan except [planner.carry_out, session.pass_on_plan]
+claim never uses decisions.barrier_changed except [Floor.put]
+claim never uses decisions.forget except [Floor.put, Floor.remove]
+
+// Only a station's own session seats it, vouches for its connection or tells it of an outcome.
+claim never uses floor.join except [session.serve_station]
+claim never uses floor.Member.ask except [session.report_quiet]
+claim never uses barrier.Barrier.ask except [floor.Member.ask]
+claim never uses floor.Member.catch_up except [session.report_quiet]
+claim never uses barrier.Barrier.catch_up except [floor.Member.catch_up]
+claim never uses protocol.announcement except [session.serve_station]
 
 // The option reaches every JOIN.
 claim before run_listener(_, is_planned_only) {

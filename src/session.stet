@@ -6,13 +6,14 @@
 // Each of a barrier's sessions wakes at its deadlines, so one that's stuck in a write can't keep
 // the others waiting.
 import net
-import server/config
 import server/listener
-import ./barrier { Station }
+import ./admission
+import ./barrier { Barrier, Station }
 import ./changeover { Name }
 import ./changeover_log
 import ./floor { Floor, Member }
 import ./ledger
+import ./plan { Plan }
 import ./protocol
 import ./saver
 
@@ -22,123 +23,81 @@ pub fn serve_station(
   station: Station,
   is_planned_only: Bool,
 ) {
-  // A station joins only its own changeover, and only if that has no outcome.
-  claim before floor.join(joined, seated, _, _) {
-    joined == name and seated == station and last ledger.find(name) returned none
+  // The JOIN is decided once, and the station takes its own seat exactly if it was let in.
+  claim admission.decide(name, station, is_planned_only) called and admission.decide.calls.size == 1
+  claim take_seat called or admission.decide never returned :let_in(_)
+  claim before take_seat(_, joined, seated, plan) {
+    joined == name and seated == station and admission.decide returned :let_in(plan)
   }
 
-  // However this ends, no old connection is left speaking for the station: the barrier hears of the
-  // JOIN, unless the changeover is over, or can't have begun, or the station has no seat in it.
-  claim floor.join called
-    or (last ledger.find(name) returned some(_))
-    or refuse_unplanned called
-    or (last floor.find(name) returned found and found?.seat(station) is none)
-
-  // The only outcome that it's told of is the one that's on disk for its changeover.
+  // The only outcome that it's told of, now or later, is the one that's on disk for its changeover.
   claim before protocol.announcement(outcome) { last ledger.find(name) returned some(outcome) }
 
-  // Its barrier is only given the plan that's on disk for its changeover.
-  claim before floor.join(_, _, plan, _) { last ledger.find_plan(name) returned plan }
-  claim before floor.replan(planned, plan) {
-    planned == name and last ledger.find_plan(name) returned some(plan)
-  }
+  // It's refused as unplanned only if that was decided.
+  claim before refuse_unplanned(_, _, _) { admission.decide returned :unplanned }
 
-  // With --planned-only, no station is seated without a plan, so no barrier starts without one.
-  claim before floor.join(_, _, plan, _) { plan is not none or not is_planned_only }
-
-  // Only that option refuses a station, and never one that has a plan or an outcome to learn of.
-  claim before refuse_unplanned(_, _, _) {
-    is_planned_only
-      and (last ledger.find(name) returned none)
-      and (last ledger.find_plan(name) returned none)
-  }
-
-  // An outcome that's saved between the two lookups can't hide behind the plan that it closed.
-  claim before refuse_unplanned(_, _, _) {
-    after ledger.find_plan(_) returned _ { ledger.find(name) returned none }
-  }
-
-  // A refused JOIN changes no barrier and saves nothing.
-  claim refuse_unplanned never called
-    or (floor.join never called and floor.replan never called and floor.apply_timeouts never called)
-  claim if succeeds {
-    refuse_unplanned never called or (Floor.put never called and Floor.remove never called)
-  }
-
+  // A JOIN that isn't let in changes no barrier, and no station removes one or saves anything.
+  claim never uses Floor.put except [take_seat]
+  claim never uses Floor.remove
   claim never uses saver.Jobs
 
-  // It's asked, or counts as caught up, only if the system has just said that nothing is waiting.
-  claim before Member.ask(_, _) { last Net.peek returned :quiet }
-  claim before Member.catch_up(_, _) { last Net.peek returned :quiet }
+  // Nothing waits between this and the join, so a barrier that was cleared away doesn't come back.
+  match admission.decide(name, station, is_planned_only) {
+    :let_in(plan) => take_seat(edit connection, name, station, plan)
+    :over(outcome) => {
+      connection.send(protocol.welcome(floor.timeouts()) + protocol.announcement(outcome))
+    }
+    :unplanned => refuse_unplanned(edit connection, name, station)
+    :full => fail listener.EndReason.full
+  }
+}
 
-  timeouts = floor.timeouts()
+fn refuse_unplanned(edit connection: listener.Connection, name: Name, station: Station) {
+  changeover_log.refused_as_unplanned(name, station)
+  connection.send(protocol.goodbye(:unplanned))
+}
 
-  // Nothing waits between these and the join, so a barrier that was cleared away doesn't come back.
-  open_plan = ledger.find_plan(name)
-  if ledger.find(name) is some(outcome) {
-    return connection.send(protocol.welcome(timeouts) + protocol.announcement(outcome))
+fn take_seat(edit connection: listener.Connection, name: Name, station: Station, plan: Plan?) {
+  // However this ends, the barrier hears of the JOIN, so no old connection speaks for the station.
+  claim floor.join called
+  claim before floor.join(joined, seated, given, _) {
+    joined == name and seated == station and given == plan
   }
 
-  // A plan stays open until its changeover has an outcome, so this needn't be checked again.
-  if is_planned_only and open_plan is none {
-    return refuse_unplanned(edit connection, name, station)
-  }
-
-  // Outcomes are kept forever. Once they fill the memory, the old ones can still be asked for, and
-  // a station can still take its own place, which adds nothing.
-  if floor.find(name)?.seat(station) is none and not config.has_memory_for_growth() {
-    fail listener.EndReason.full
-  }
-
-  var heard_at = Clock.monotonic()
-  member = floor.join(name, station, open_plan, heard_at)
+  now = Clock.monotonic()
+  member = floor.join(name, station, plan, now)
   connection.idle_timeout = forever  // From here on, the barrier's timeouts apply.
-  connection.send(protocol.welcome(timeouts))
+  connection.send(protocol.welcome(floor.timeouts()))
+  serve_member(edit connection, member, now)
+}
 
-  var last_prompt = ""
+// Each time around, this does the first thing that's due, and then looks at the barrier afresh.
+fn serve_member(edit connection: listener.Connection, member: Member, joined_at: MonotonicTime) {
+  var heard_at = joined_at, last_prompt = ""
   loop {
     connection.mark_idle()
-    if ledger.find(name) is some(outcome) { return connection.send(protocol.announcement(outcome)) }
+    if ledger.find(member.name) is some(outcome) {
+      return connection.send(protocol.announcement(outcome))
+    }
 
     if listener.is_draining() { fail listener.EndReason.draining }
-    barrier = member.barrier() else {
-      was_silent = Clock.monotonic() - heard_at >= timeouts.silence
-      return connection.send(protocol.goodbye(if was_silent { :silent } else { :replaced }))
-    }
-
-    // The task that saves a plan passes it on, but it may be stopped first if memory is short.
-    if barrier.phase is not :decided
-        and ledger.find_plan(name) is some(plan)
-        and barrier.plan != plan {
-      floor.replan(name, plan)
-      continue
-    }
+    barrier = member.barrier() else return connection.send(goodbye_to_unseated(heard_at))
+    if pass_on_plan(member, barrier) { continue }
 
     time_left = barrier.next_deadline() - Clock.monotonic()
     if time_left <= 0s {
-      floor.apply_timeouts(name, Clock.monotonic())
+      floor.apply_timeouts(member.name, Clock.monotonic())
       continue
     }
 
-    prompt = protocol.prompt(barrier, station)
+    prompt = protocol.prompt(barrier, member.station)
     if prompt != last_prompt {
       connection.send(prompt)
       last_prompt = prompt
       continue
     }
 
-    // A CONFIRM that's here already can't be an answer to VERIFY. Nothing waits between this and
-    // sending that, the next time around.
-    if member.must_be_asked(barrier) and not has_unread_input(connection) {
-      member.ask(Clock.monotonic())
-      continue
-    }
-
-    // Nothing waits between looking at the barrier, at the connection and telling the barrier.
-    if member.must_catch_up(barrier) and not has_unread_input(connection) {
-      member.catch_up(Clock.monotonic())
-      continue
-    }
+    if report_quiet(connection, member, barrier) { continue }
 
     line = next_line(edit connection, member, prompt, time_left) else continue
     message = protocol.parse_message(line) else return connection.send(protocol.goodbye(:bad_line))
@@ -151,9 +110,46 @@ pub fn serve_station(
   }
 }
 
-fn refuse_unplanned(edit connection: listener.Connection, name: Name, station: Station) {
-  changeover_log.refused_as_unplanned(name, station)
-  connection.send(protocol.goodbye(:unplanned))
+fn goodbye_to_unseated(heard_at: MonotonicTime) -> Str {
+  was_silent = Clock.monotonic() - heard_at >= floor.timeouts().silence
+  protocol.goodbye(if was_silent { :silent } else { :replaced })
+}
+
+// Gives the barrier a plan that it has missed, and returns whether there was one. The task that
+// saves a plan passes it on, but it may be stopped first if memory is short.
+fn pass_on_plan(member: Member, barrier: Barrier) -> Bool {
+  // A barrier is only given the plan that's on disk for its changeover.
+  claim before floor.replan(planned, plan) {
+    planned == member.name and last ledger.find_plan(member.name) returned some(plan)
+  }
+
+  if barrier.phase is :decided { return false }
+  plan = ledger.find_plan(member.name) else return false
+  if barrier.plan == plan { return false }
+  floor.replan(member.name, plan)
+  true
+}
+
+// Tells the barrier that the connection has nothing unread, if it's waiting to hear that, and
+// returns whether it did. Nothing waits between looking at the barrier and telling it.
+fn report_quiet(connection: listener.Connection, member: Member, barrier: Barrier) -> Bool {
+  // It's asked, or counts as caught up, only if the system has just said that nothing is waiting.
+  claim before Member.ask(_, _) { last Net.peek returned :quiet }
+  claim before Member.catch_up(_, _) { last Net.peek returned :quiet }
+
+  // A CONFIRM that's here already can't be an answer to VERIFY. Nothing waits between this and
+  // sending that, the next time around the caller's loop.
+  if member.must_be_asked(barrier) and not has_unread_input(connection) {
+    member.ask(Clock.monotonic())
+    return true
+  }
+
+  if member.must_catch_up(barrier) and not has_unread_input(connection) {
+    member.catch_up(Clock.monotonic())
+    return true
+  }
+
+  false
 }
 
 // Returns the station's next line, or none if there may be something else to do first.
