@@ -29,7 +29,12 @@ claim never uses saved_state.Database.change except [
   ledger.write_marker,
 ]
 
-claim never uses ledger.write_commit except [saver.run]
+claim never uses ledger.write_commit except [saver.commit_with_reserve]
+claim never uses saver.commit_with_reserve except [saver.do_job]
+claim never uses ledger.write_order except [saver.do_job]
+claim never uses ledger.write_marker except [saver.do_job]
+claim never uses saver.do_job except [saver.do_and_report]
+claim never uses saver.do_and_report except [saver.run]
 claim never uses saver.save_commit except [recorder.record]
 
 // Only the recorder uses up a Decision, and only that can undo a decided round.

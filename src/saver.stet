@@ -39,12 +39,32 @@ pub fn max_saves() -> Int {
 // ## The listener's thread
 // If a save fails, it may still have taken effect, unless the failure says that it had none.
 
-pub fn save_commit(decision: Decision) { _ = hand_over(:commit(decision.verdict)) }
+pub fn save_commit(decision: Decision) {
+  claim hands_over_only(:commit(decision.verdict))
+  claim if succeeds { hand_over returned _ }
+  claim if fails e { hand_over failed e }
+
+  _ = hand_over(:commit(decision.verdict))
+}
 
 pub fn save_order(name: Name, order: Order, memory: Memory) -> Ruling {
+  claim hands_over_only(:order(name, order, memory))
+  claim if succeeds { hand_over returned :ruled(result) }
+  claim if fails e { hand_over failed e }
+
   :ruled(ruling) = hand_over(:order(name, order, memory)) else panic("an order is ruled on")
   ruling
 }
+
+fn settle() {
+  claim hands_over_only(:settle)
+  claim if succeeds { hand_over returned _ }
+  claim if fails e { hand_over failed e }
+
+  _ = hand_over(:settle)
+}
+
+spec fn hands_over_only(job: Job) -> Bool { hand_over(job) called and hand_over.calls.size == 1 }
 
 // Waits until each save that ended in doubt is either on disk or gone for good. Returns false if
 // the server is stopping. Its next run then goes by what it finds on disk.
@@ -59,9 +79,20 @@ pub fn wait_until_settled() -> Bool {
   }
 }
 
-fn settle() { _ = hand_over(:settle) }
-
 fn hand_over(take job: Job) -> Receipt {
+  // It sends this job, once.
+  claim before mailbox.call<Job, Receipt>(_, sent, _) { sent == old job }
+  claim mailbox.call.calls.size == 1
+
+  // It ends as the receipt says, or else as the mailbox did.
+  claim if fails e {
+    (mailbox.call<Job, Receipt> returned :failed(e)) or mailbox.call<Job, Receipt> failed e
+  }
+
+  claim if succeeds {
+    result is not :failed(_) and mailbox.call<Job, Receipt> returned result
+  }
+
   receipt = mailbox.call(Jobs, job)
   if receipt is :failed(e) { fail e }
   receipt
@@ -86,17 +117,18 @@ pub fn run_beside(serve: concurrent fn()) {
 // Starts the jobs in the order that they came.
 pub fn run() {
   with Saves = SaveCount {} {
-    tasks.workers(max_tasks: max_saves(), next_job, work => {
-      receipt = do_job(work.job) catch e { :failed(e) }
-      ledger.publish()
-      Jobs.reply(work.ticket, receipt)
-    })
+    tasks.workers(max_tasks: max_saves(), next_job, work => do_and_report(work))
   }
 }
 
 type Work { ticket: mailbox.Ticket, job: Job, save: SaveUnderWay? }
 
 fn next_job() -> tasks.Next<Work> {
+  // The job is the one that came with the ticket.
+  claim if result is :ok(work) {
+    last mailbox.receive<Job, Receipt> returned some((work.ticket, work.job))
+  }
+
   (ticket, job) = mailbox.receive(Jobs) else return :done
   if job is not :settle { return :ok(Work { ticket, job, save: Saves.begin() }) }
 
@@ -105,7 +137,47 @@ fn next_job() -> tasks.Next<Work> {
   :ok(Work { ticket, job, save: none })
 }
 
+fn do_and_report(work: Work) {
+  claim do_job(work.job) called and do_job.calls.size == 1
+
+  // The job's own caller is told how it ended, once the listener's thread can see what it wrote.
+  claim Jobs.reply called
+  claim before Jobs.reply(ticket, receipt) {
+    ticket == work.ticket
+      and (if receipt is :failed(e) { do_job failed e } else { do_job returned receipt })
+  }
+
+  claim before ledger.publish() { do_job returned _ or do_job failed _ }
+  claim before Jobs.reply(_, _) { ledger.publish returned _ }
+
+  receipt = do_job(work.job) catch e { :failed(e) }
+  ledger.publish()
+  Jobs.reply(work.ticket, receipt)
+}
+
 fn do_job(job: Job) -> Receipt {
+  // Each job makes its own write and no other.
+  claim before commit_with_reserve(verdict) { job == :commit(verdict) }
+  claim before ledger.write_order(name, order, memory) { job == :order(name, order, memory) }
+  claim before ledger.write_marker() { job is :settle }
+  claim commit_with_reserve.calls.size
+      + ledger.write_order.calls.size
+      + ledger.write_marker.calls.size
+    == 1
+
+  // It ends as that write did.
+  claim if fails e {
+    (commit_with_reserve failed e) or (ledger.write_order failed e) or ledger.write_marker failed e
+  }
+
+  claim if succeeds {
+    match result {
+      :done => (commit_with_reserve returned _) or ledger.write_marker returned _
+      :ruled(ruling) => ledger.write_order returned ruling
+      :failed(_) => false
+    }
+  }
+
   match job {
     :commit(verdict) => commit_with_reserve(verdict)
     :order(name, order, memory) => return :ruled(ledger.write_order(name, order, memory))
@@ -118,6 +190,23 @@ fn do_job(job: Job) -> Receipt {
 // A commit may use the store's reserve of memory, since it frees more than it takes: a barrier and
 // three connections. Its reserve of disk is left for cancelling and settling.
 fn commit_with_reserve(verdict: Verdict) {
+  // It writes just this commit, and tries once more only if the first try had no effect.
+  claim before ledger.write_commit(written, _) {
+    written == verdict
+      and (ledger.write_commit never called
+        or any ledger.write_commit(_, _) failed error.Error(e) { e.had_no_effect() })
+  }
+
+  claim ledger.write_commit.calls.size <= 2
+
+  // It succeeds exactly if a try did, and never passes off a try that's in doubt as one that
+  // failed.
+  claim succeeds == (ledger.write_commit returned _)
+  claim if fails e {
+    (ledger.write_commit failed e)
+      and every ledger.write_commit(_, _) failed other { other == e or other.had_no_effect() }
+  }
+
   ledger.write_commit(verdict, may_use_reserve: false) catch e {
     if not e.had_no_effect() or config.has_memory_for_growth() { fail e }
     ledger.write_commit(verdict, may_use_reserve: true)
