@@ -1,6 +1,6 @@
 // Really fills the built server's memory, which a simulation only pretends to do, and then has a
 // station that had confirmed join again.
-import ../test/harness { Client, stations }
+import ../test/harness { Client }
 
 fn fill_memory(edit spare: Client) -> List<Client> {
   var count = 0
@@ -20,26 +20,19 @@ fn fill_memory(edit spare: Client) -> List<Client> {
 
 fn main() {
   server = harness.start_server(memory: "64M")
-  var clients = List<Client>(), round = "", rebooted = Client()
-  for station in stations {
-    var client = Client()
-    round = client.get_ready("a", station)
-    clients.push(client)
-  }
-
+  var rebooted = Client(), clients = harness.ready_stations("a")
   for place, edit client in clients {
-    _ = client.receive("VERIFY {round}")
-    if place < 2 and client.ask("CONFIRM {round}") != "OK" { panic("a CONFIRM didn't count") }
+    if place < 2 { client.confirm() } else { client.receive_verify() }
   }
 
   newcomers = fill_memory(edit rebooted)
-  rebooted.send("JOIN a tool")
-  _ = rebooted.receive("OK ")
-  notice = rebooted.receive("ROUND ")
+  rebooted.join("a", "tool")
+  notice = rebooted.round
   if not notice.ends_with(" replaced tool") { panic("the wrong notice: {notice}") }
   _ = clients[0].receive("BYE replaced")
   for place in 1..3 { _ = clients[place].receive("ROUND {notice}") }
-  if clients[2].ask("CONFIRM {round}") != "ERR stale" { panic("the old round went on") }
+  clients[2].send_confirm()
+  if clients[2].receive("") != "ERR stale" { panic("the old round went on") }
   for newcomer in newcomers { Net.close(newcomer.socket) }
   harness.stop_server(server)
 }

@@ -11,9 +11,8 @@ const max_listings_ahead = 50
 // answered.
 fn listings_ahead(server: exec.Child, operator_count: Int, requests_each: Int) -> Int {
   var station = Client(), operators = List<Client>()
-  station.send("JOIN m1 tool")
-  _ = station.receive("OK ")
-  (round, _) = station.receive("ROUND ").cut(' ')
+  station.join("m1", "tool")
+  round = copy station.round.cut(' ').0
   for _ in 0..operator_count {
     var operator = Client()
     operator.send("STATUS")
@@ -21,12 +20,11 @@ fn listings_ahead(server: exec.Child, operator_count: Int, requests_each: Int) -
     operators.push(operator)
   }
 
-  if Exec.signal(server, :stop, false) is not :done { panic("the server couldn't be stopped") }
-  _ = tasks.sleep(10ms)
-  for edit operator in operators { operator.send("STATUS\n".repeat(requests_each).trim()) }
-  station.send("WITHDRAW")
-  _ = tasks.sleep(50ms)
-  if Exec.signal(server, :cont, false) is not :done { panic("the server couldn't be continued") }
+  harness.while_paused(server, () => {
+    for edit operator in operators { operator.send("STATUS\n".repeat(requests_each).trim()) }
+    station.send("WITHDRAW")
+    _ = tasks.sleep(50ms)
+  })
 
   var count = 0
   for edit operator in operators {

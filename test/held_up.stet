@@ -3,7 +3,7 @@
 import exec
 import net
 import tasks
-import ./harness { Client }
+import ./harness { ready_station }
 
 const tries = 10
 
@@ -16,37 +16,30 @@ table Trouble          | outcome: Str {
 }
 
 fn try_commit(server: exec.Child, name: Str, trouble: Trouble) {
-  var tool = Client(), material = Client(), temperature = Client()
-  round = tool.get_ready(name, "tool")
-  _ = material.get_ready(name, "material")
-  _ = temperature.get_ready(name, "temperature")
-  confirm(edit tool, round)
-  confirm(edit material, round)
+  var tool = ready_station(name, "tool")
+  var material = ready_station(name, "material")
+  var temperature = ready_station(name, "temperature")
+  tool.confirm()
+  material.confirm()
 
-  if Exec.signal(server, :stop, false) is not :done { panic("the server couldn't be stopped") }
-  _ = tasks.sleep(10ms)
-  temperature.send("PING")  // This puts its connection first in line.
-  match trouble {
-    :nothing => {}
-    :withdrawal => tool.send("WITHDRAW")
-    :withdrawal_in_a_heap => tool.send("PING\n".repeat(2000) + "WITHDRAW")
-    :close => Net.close(tool.socket)
-    :reset => {
-      Net.reset_on_close(tool.socket)
-      Net.close(tool.socket)
+  harness.while_paused(server, () => {
+    temperature.send("PING")  // This puts its connection first in line.
+    match trouble {
+      :nothing => {}
+      :withdrawal => tool.send("WITHDRAW")
+      :withdrawal_in_a_heap => tool.send("PING\n".repeat(2000) + "WITHDRAW")
+      :close => Net.close(tool.socket)
+      :reset => {
+        Net.reset_on_close(tool.socket)
+        Net.close(tool.socket)
+      }
     }
-  }
 
-  _ = tasks.sleep(50ms)
-  temperature.send("CONFIRM {round}")
-  if Exec.signal(server, :cont, false) is not :done { panic("the server couldn't be continued") }
+    _ = tasks.sleep(50ms)
+    temperature.send_confirm()
+  })
+
   _ = material.receive(trouble.outcome)
-}
-
-fn confirm(edit client: Client, round: Str) {
-  _ = client.receive("VERIFY {round}")
-  client.send("CONFIRM {round}")
-  _ = client.receive("OK")
 }
 
 fn main() {

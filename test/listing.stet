@@ -1,7 +1,7 @@
 // Asks the built server for long listings when it has little memory.
 import io
 import tasks
-import ./harness { Client }
+import ./harness { Client, Setup, longest_label, longest_name }
 
 const operator_count = 4
 
@@ -9,13 +9,13 @@ const operator_count = 4
 pub data Plant { memory: Literal, plan_count: Int, joined_count: Int = 0, is_longest: Bool = false }
 
 fn Plant.name(self, plan: Int) -> Text {
-  if @is_longest { "open{plan}/".pad_end(128, 'x') } else { "open{plan}" }
+  if @is_longest { longest_name("open{plan}") } else { "open{plan}" }
 }
 
-fn Plant.plan_line(self, plan: Int) -> Text {
+fn Plant.setup(self, plan: Int) -> Setup {
   labels =
-    ["openm{plan}/", "M", "R"].map(label => label.pad_end(if @is_longest { 32 } else { 0 }, 'x'))
-  "PLAN {@name(plan)} {labels.join(" ")} 1-2"
+    ["openm{plan}", "M", "R"].map(label => if @is_longest { longest_label(label) } else { label })
+  Setup { machine: labels[0], mold: labels[1], resin: labels[2] }
 }
 
 // Returns whether the whole listing came, and not BYE full.
@@ -40,8 +40,7 @@ fn lets_station_in() -> Bool {
 
 // Several operators ask at once. Each is answered in time, and refused only if a JOIN is too.
 fn check_listings(names: [Text], max_wait: Duration) {
-  var operators = List<Client>()
-  for _ in 0..operator_count { operators.push(Client()) }
+  var operators = harness.connect_many(operator_count)
   had_room = lets_station_in()
   start = Clock.monotonic()
   for edit operator in operators { operator.send("STATUS") }
@@ -60,13 +59,13 @@ pub fn check_plant(plant: Plant, max_wait: Duration, fills_memory: Bool) {
   server = harness.start_server(memory: plant.memory)
   var operator = Client(), clients = List<Client>()
   for plan in 0..plant.plan_count {
-    if operator.ask(plant.plan_line(plan)) != "OK" { panic("plan {plan} was refused") }
+    operator.send(plant.setup(plan).plan_line(plant.name(plan)))
+    operator.receive_ok()
   }
 
   for plan in 0..plant.joined_count {
     var client = Client()
-    client.send("JOIN {plant.name(plan)} tool")
-    _ = client.receive("OK ")
+    client.join(plant.name(plan), "tool", plant.setup(plan))
     clients.push(client)
   }
 

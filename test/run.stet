@@ -1,13 +1,12 @@
 // Checks the built server for what a simulation can't show: real sockets, a real disk and a real
 // kill, with as many connections as it allows. That takes a limit of 14,000 open files.
 import exec
-import ./harness { Client, stations }
+import ./harness { Client }
 
 const machine_count = 3_300
 const max_connections = 10_000
 
-// Names are as long as they may be.
-fn name_of(machine: Int) -> Text { "press-{machine.zero_pad(4)}/".pad_end(128, 'x') }
+fn name_of(machine: Int) -> Text { harness.longest_name("press-{machine.zero_pad(4)}") }
 
 // Takes the remaining connections, checks that one more is refused, and lets them go again.
 fn fill_up(remaining: Int) {
@@ -26,14 +25,8 @@ fn fill_up(remaining: Int) {
 
 // Takes every machine through a changeover at once, and returns what each was told of its commit.
 fn change_molds() -> List<Text> {
-  var clients = List<Client>(), rounds = List<Text>()
-  for machine in 0..machine_count {
-    for station in stations {
-      var client = Client()
-      rounds.push(client.get_ready(name_of(machine), station))
-      clients.push(client)
-    }
-  }
+  var clients = List<Client>()
+  for machine in 0..machine_count { clients.append(harness.ready_stations(name_of(machine))) }
 
   var operator = Client()
   operator.send("STATUS")
@@ -45,15 +38,16 @@ fn change_molds() -> List<Text> {
   // No station loses its place or its round to the client that's refused.
   fill_up(max_connections - clients.size - 1)
 
-  for index, round in rounds {
-    _ = clients[index].receive("VERIFY {round}")
-    clients[index].send("CONFIRM {round}")
+  for edit client in clients {
+    client.receive_verify()
+    client.send_confirm()
   }
 
   var outcomes = List<Text>()
-  for index, round in rounds {
-    _ = clients[index].receive("OK")
-    outcome = "COMMITTED {round} {clients[index].receive("COMMITTED {round} ")}"
+  for index, edit client in clients {
+    client.receive_ok()
+    time = client.receive_commit()
+    outcome = "COMMITTED {client.round} {time}"
     if index % 3 == 0 { outcomes.push(outcome) }
     if outcome != outcomes[index / 3] { panic("a machine's stations were told different things") }
   }

@@ -9,19 +9,16 @@ import ./harness { Client, stations }
 // couldn't be slowed.
 pub fn watch_bystander(calls: Str, delay: Duration, time: Duration, max_wait: Duration) -> Bool {
   server = harness.start_server(silence: 15s)
-  var clients = List<Client>(), round = "", quiet = Client(), operator = Client()
+  var clients = List<Client>(), operator = Client()
   for station in stations {
     var client = Client()
-    client.send("JOIN by {station}")
-    _ = client.receive("OK ")
-    round = client.receive("ROUND ")
-    if station != "temperature" { ask(edit client, "READY {round}", max_wait) }
+    client.join("by", station)
+    if station != "temperature" { ask(edit client, "READY {client.round}", max_wait) }
     clients.push(client)
   }
 
-  _ = quiet.get_ready("quiet", "tool")
-  var flood = List<Client>()
-  for _ in 0..1000 { flood.push(Client()) }
+  round = copy clients[2].round
+  var quiet = harness.ready_station("quiet", "tool"), flood = harness.connect_many(1000)
   tracer = harness.slow_down(server, calls, delay) else return false
   for index, edit client in flood {
     client.send(List.filled_by(15, n => harness.old_name_orders(index * 15 + n)).join("\n"))
