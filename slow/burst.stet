@@ -2,7 +2,7 @@
 // let them in. They all have to commit.
 import exec
 import tasks
-import ../test/harness { Client, Setup, give_orders, ready_station, ready_stations }
+import ../test/helpers/harness { Client, Setup, give_orders, ready_station, ready_stations }
 
 const machine_count = 300
 const old_name_count = 230_000

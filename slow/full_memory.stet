@@ -1,6 +1,6 @@
 // Really fills the built server's memory, which a simulation only pretends to do, and then has a
 // station that had confirmed join again.
-import ../test/harness { Client }
+import ../test/helpers/harness { Client }
 
 fn fill_memory(edit spare: Client) -> List<Client> {
   var count = 0

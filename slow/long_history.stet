@@ -1,5 +1,5 @@
-// Runs test/listing.stet as old names fill 64 MB, where each answer has to come within two seconds.
-import ../test/listing { Plant, check_plant }
+// Asks for listings as old names fill 64 MB, where each answer has to come within two seconds.
+import ../test/helpers/listings { Plant, check_plant }
 
 fn main() {
   plants = [

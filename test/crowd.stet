@@ -3,7 +3,7 @@
 // could be taken for silent. Each listing shows whether it was made before the withdrawal was read.
 import exec
 import tasks
-import ./harness { Client }
+import ./helpers/harness { Client }
 
 const max_listings_ahead = 50
 

@@ -3,7 +3,7 @@
 import exec
 import net
 import tasks
-import ./harness { ready_station }
+import ./helpers/harness { ready_station }
 
 const tries = 10
 

@@ -1,7 +1,7 @@
 // Has the built server refuse a crowd of mistyped orders in the middle of a planned round. Each
 // client sends more after its JOIN, and a real socket that's closed with that unread could be reset
 // and lose the refusal.
-import ./harness { Client, Setup, stations }
+import ./helpers/harness { Client, Setup, stations }
 
 const crowd_size = 5_000
 

@@ -1,7 +1,7 @@
 // Fills the built server with the longest plans, commits or cancels many of them at once, and then
 // kills it. That takes a limit of 14,000 open files.
 import exec
-import ./harness { Client, Setup, give_orders, longest_label, stations }
+import ./helpers/harness { Client, Setup, give_orders, longest_label, stations }
 
 const max_open_plans = 10_000
 const joined_count = 3_000  // The even ones among these commit, and the odd ones are cancelled.

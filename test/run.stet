@@ -1,7 +1,7 @@
 // Checks the built server for what a simulation can't show: real sockets, a real disk and a real
 // kill, with as many connections as it allows. That takes a limit of 14,000 open files.
 import exec
-import ./harness { Client }
+import ./helpers/harness { Client }
 
 const machine_count = 3_300
 const max_connections = 10_000
