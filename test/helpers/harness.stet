@@ -65,9 +65,12 @@ pub fn slow_down(server: exec.Child, calls: Str, delay: Duration) -> exec.Child?
 
 // ## Names and plans
 
-pub fn longest_name(start: Str) -> Text { "{start}/".pad_end(128, 'x') }
+const max_name_size = 128
+const max_label_size = 32
 
-pub fn longest_label(start: Str) -> Text { "{start}/".pad_end(32, 'x') }
+pub fn longest_name(start: Str) -> Text { "{start}/".pad_end(max_name_size, 'x') }
+
+pub fn longest_label(start: Str) -> Text { "{start}/".pad_end(max_label_size, 'x') }
 
 // A plan, and a temperature that fits it.
 pub data Setup {
@@ -192,9 +195,10 @@ pub fn give_orders(lines: [Text]) {
   for index in 0..lines.size { operators[index % operators.size].receive_ok() }
 }
 
-// The PLAN and the CANCEL of an old name, whose words are as long as they may be.
+// The PLAN and the CANCEL of an old name, whose words are as long as they may be. These differ only
+// at the end, and take about half the memory of a `longest_name`. slow/burst.stet counts on that.
 pub fn old_name_orders(number: Int) -> Text {
-  (name, label) = (longest_name(number.zero_pad(7)), longest_label(number.zero_pad(7)))
+  (name, label) = (number.zero_pad(max_name_size), number.zero_pad(max_label_size))
   "{Setup { machine: label, mold: label, resin: label }.plan_line(name)}\nCANCEL {name}"
 }
 
