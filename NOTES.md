@@ -39,9 +39,8 @@
 - A line is timed from when the server reads it. So if the server is held up for the silence
   timeout, its stations count as silent, even though they were pinging.
 - A station that reads slowly is sent only the latest ROUND, and one that stops reading goes silent.
-- A changeover that has no connected station, no plan and no outcome is forgotten, and leaves the
-  listing. Its limit on logged restarts then starts afresh. One with a plan keeps its minute and
-  its count, even while no station is connected.
+- Once a changeover is forgotten, its limit on logged restarts starts afresh. One with a plan keeps
+  its minute and its count, even while no station is connected.
 
 **Plans and readings**
 - A heat or a temperature reading is only digits, and may have leading zeros. So `0230` is 230, and

@@ -1,40 +1,84 @@
 # Mold change barrier
 
-A TCP server that lets a molding machine resume production only when its tool, material and
-temperature stations have all verified the changeover in the same round. An operator can plan a
-changeover, so that each station is checked against the plan, and can cancel it. Thousands of
-machines can be changing over at once, and plans, commits and cancellations are kept on disk.
+When a plastics factory changes the mold in a machine, three stations have to agree before
+production resumes. The tool station has clamped the mold, the material station has loaded the right
+plastic, and the temperature station has reached its heat. This TCP server holds all three until
+each is ready, asks each to verify once more, and then announces a *commit*. If a station withdraws,
+disconnects or goes silent before that, they all start over in a new *round*.
+
+An operator can plan a changeover, so that each station is checked against the plan, and can cancel
+it or see who's holding it up. Thousands of machines can be changing over at once, and plans,
+commits and cancellations are kept on disk.
+
+## Try a changeover
+Build the server and start it. It's ready when it prints `listening on 127.0.0.1:7000`, and the
+warnings about a new data folder and about backups are normal on a first run.
 
     stet build
     tmp/main --listen 127.0.0.1:7000
 
-`--data` names the folder for what's saved (`data`). `--silence-timeout` is how long a station may
-send nothing (`15s`), and `--verify-timeout` is how long the stations have to confirm (`30s`).
-`--planned-only` refuses a station whose changeover has no plan (see Plans).
+Then paste this into bash in another terminal. It plans a changeover, and plays its three stations.
+
+    # Joins as the station $1, and answers with the reading $2 until the server closes.
+    station() {
+      exec 3<> /dev/tcp/127.0.0.1/7000
+      echo "JOIN p7/1042 $1" >&3
+      while read -r word rest <&3; do
+        echo "$1: $word $rest"
+        case $word in
+          ROUND) echo "READY ${rest%% *} $2" >&3 ;;
+          VERIFY) echo "CONFIRM $rest $2" >&3 ;;
+        esac
+      done
+    }
+
+    exec 4<> /dev/tcp/127.0.0.1/7000
+    echo "PLAN p7/1042 p7 M-88 PP-H350 225-235" >&4
+    head -n 1 <&4
+    (station tool M-88 & station material PP-H350 & station temperature 230 & wait)
+
+The plan gets `OK`, and then each station prints what it's sent. These are the tool station's lines,
+though yours will have another round id and time, and be mixed with the other two stations' lines:
+
+    tool: OK silence_ms=15000 verify_ms=30000
+    tool: WANT M-88
+    tool: ROUND 5e0d5da2b183e0b8-1
+    tool: OK
+    tool: VERIFY 5e0d5da2b183e0b8-1
+    tool: OK
+    tool: COMMITTED 5e0d5da2b183e0b8-1 2027-01-07T08:48:02.419Z
+
+If you paste it again, the plan gets `ERR committed` and each station is told of the same commit,
+since a changeover commits only once. Press Ctrl-C in the first terminal to stop the server.
+
+## Running the server
+| Option | Default | What it sets |
+|-|-|-|
+| `--listen` | It has to be given | The address where stations and operators connect |
+| `--data` | `data` | The folder for what's saved |
+| `--silence-timeout` | `15s` | How long a station may send nothing |
+| `--verify-timeout` | `30s` | How long the stations have to confirm, once they're asked |
+| `--planned-only` | Off | That a station is refused if its changeover has no plan (see Plans) |
+
 There's no sign-in. Whoever can reach the port can act as any station, plan, cancel and read the
 status, so listen only on a network that you trust.
 
-After the first run, set `DATA_THERE=1` in its environment. Otherwise a wrong or missing folder
-starts it with nothing saved, and a changeover could commit a second time. **Stop the server before
-you move or replace its data,** or a commit could be lost with no warning, and made again.
+After the first run, set `DATA_THERE=1` in the server's environment. Otherwise a wrong or missing
+folder starts it with nothing saved, and a changeover could commit a second time. **Stop the server
+before you move or replace its data,** or a commit could be lost with no warning, and made again.
+
+| Exit code | Meaning |
+|-|-|
+| 0 | It was stopped by SIGTERM or Ctrl-C |
+| 1 | It failed in some other way than those below, as when its port is taken |
+| 2 | An option is wrong, or `DATA_THERE=1` is set and the data is missing |
+| 3 | Another server is using the data |
+| 4 | The data is damaged |
 
 ## The protocol
 Each message is a line of words, which has at most 256 bytes and ends in LF or CR LF. A line that's
 unknown, out of place or too long gets `BYE bad_line`, and for a station that's a disconnection.
-A station uses one connection for one changeover. Here `>` is what the tool station sends:
-
-    > JOIN press-7/order-1042 tool
-    OK silence_ms=15000 verify_ms=30000
-    ROUND 5e0d5da2b183e0b8-1
-    > READY 5e0d5da2b183e0b8-1
-    OK
-    ROUND 5e0d5da2b183e0b8-2 withdrew material
-    > READY 5e0d5da2b183e0b8-2
-    OK
-    VERIFY 5e0d5da2b183e0b8-2
-    > CONFIRM 5e0d5da2b183e0b8-2
-    OK
-    COMMITTED 5e0d5da2b183e0b8-2 2027-01-06T05:48:02.419Z
+A station uses one connection for one changeover.
 
 **Give every changeover a name of its own,** such as the machine and the work order. Whoever joins a
 name that has committed is told of that commit at once. A name is 1 to 128 letters, digits and
@@ -82,7 +126,8 @@ as when the server has all the connections that it can take. That gets `BYE full
 what the station said on its old connection stands until that closes or goes silent.
 
 ## Plans
-An operator gives orders on a connection that hasn't joined, which stays open after `OK` or `ERR`:
+An operator gives orders on a connection that hasn't joined, which stays open after `OK` or `ERR`.
+Here `>` marks what the operator sends:
 
     > PLAN p7/1042 p7 M-88 PP-H350 225-235
     OK
@@ -130,10 +175,13 @@ may be started with it or without it on the same data.
 
 ## Who's holding things up
 On a connection that hasn't joined, `STATUS` lists the changeovers that are under way or have an
-open plan, and `STATUS name` shows one. The reply is `OK n` and then n lines. In bash:
+open plan, and `STATUS name` shows one. The reply is `OK n` and then n lines. You can ask
+from bash:
 
     exec 3<> /dev/tcp/127.0.0.1/7000
     echo STATUS >&3; timeout 1 cat <&3
+
+If one changeover is waiting for its temperature station, the reply looks like this:
 
     OK 1
     press-7/order-1042 verifying waiting_for=temperature waited=12s round=5e0d5da2b183e0b8-2 tool=confirmed:1s material=confirmed:3s temperature=ready:9s last_restart=withdrew:material
@@ -151,13 +199,40 @@ last line. A changeover is `idle` if no station is connected, and `STATUS name` 
 The readings are the latest from the present connections of tool, material and temperature, fitting
 or not, stale answers aside, or else `?`. A commit keeps those last confirmed before the decision.
 
-**The log.** Restarts, plans, commits, cancellations and unplanned JOINs are logged to standard
-error, but at most 60 of a changeover's restarts in a minute. The minute begins with a logged
+## The log
+Plans, restarts, commits, cancellations, failed saves and unplanned JOINs are logged to standard
+error, in lines like these:
+
+    planned p7/1042 p7 M-88 PP-H350 225-235
+    restarted p7/1042 5e0d5da2b183e0b8-1: withdrew tool
+    committed p7/1042 5e0d5da2b183e0b8-2
+    cancelled p7/1043
+
+A name of 64 characters or more is put in double quotes, except in the `refused` and `skipped`
+lines. A restart that blames several stations has their list in quotes too.
+
+At most 60 of a changeover's restarts are logged in a minute. The minute begins with a logged
 restart, and the first restart after it begins the next. Those left out are counted in one line,
 `skipped name: n restarts`, before the changeover's next logged restart or its outcome, or when it's
-forgotten. A count may be lost when the server stops.
+forgotten, which is when it has no station, plan or outcome. A count may be lost when the server
+stops.
 
-## What's proved
+## What's proved, and what's only tested
+The rules of a round, and of what may be saved, are proved:
+- A round is decided only when all three stations have been asked to verify it, and have confirmed
+  it in time. An answer that names another round doesn't count.
+- When an undecided round is told of a withdrawal, a disconnection or a timeout, all of its answers
+  are thrown out.
+- A saved commit or cancellation is never replaced or removed, and no changeover gets both.
+- A planned changeover commits only with three readings that fit the plan in force, and a machine
+  never has two open plans.
+
+What joins those rules to the outside world is only tested. That includes reading and sending lines,
+telling each round of what happens on its connections, the status, the log, and that every station
+learns the same outcome after a crash or a power failure. Nothing proves that a client is ever
+answered. The two sections below draw the line exactly, and NOTES.md has the known limits.
+
+### The proofs in detail
 A changeover's *barrier* (src/barrier.stet) keeps its stations and their answers in memory. Once it
 has *decided* a round, the commit is saved in the store, and then announced.
 
@@ -198,6 +273,13 @@ These hold for each change that the store saves:
 - When the store says `OK` to a PLAN or CANCEL, that plan or cancellation is in it, and when it
   refuses one, nothing changes. No order changes another changeover.
 
+A save is handed from the thread that answers clients to the store's own thread. These hold on each
+side, and the crossing between the two is only tested.
+- To save a commit or an order, or to settle a save that's in doubt, the first thread hands over
+  just that job, once. It then reports the result or the failure that comes back, unchanged.
+- For each job, the store's thread makes just that job's write, and replies to that job's caller
+  with how the write ended. A commit is tried once more only if the first try had no effect.
+
 These hold for the code around them. Where it looks up a plan or an outcome in the store, they go by
 what the latest lookup found. That a lookup finds just what's on disk is only tested.
 - The thread that answers stations and operators never calls the store, even to read.
@@ -218,10 +300,11 @@ what the latest lookup found. That a lookup finds just what's on disk is only te
 
 The proofs stop there. They take the word of Stet's libraries for what the store and the sockets do,
 and say nothing about a call that panics, or about what other tasks do between two calls. Nor do
-they say that a station or an operator is ever answered. NOTES.md has the known limits.
+they say that a station or an operator is ever answered.
 
-## What's only tested
-The rest is tested, mostly by running the whole server on a simulated network, disk and clock:
+### The tests in detail
+The rest is tested, mostly by running the whole server on a simulated network, disk and clock. The
+tests cover these things:
 - Parsing and wording lines, noticing closed connections, and waking at the deadlines.
 - That a barrier is told of each event, with the right changeover, station and time. A model of two
   machines checks every byte that their stations are sent, through timeouts, replaced connections,
@@ -242,14 +325,17 @@ The rest is tested, mostly by running the whole server on a simulated network, d
   that a CONFIRM which arrived before VERIFY was sent is early.
 - That each decided round is handed over once, and is then saved. If the task that has it is
   stopped, as it may be when memory runs short, another takes over and finds out if it was saved.
-- That the store's thread does just the save that it's handed, reports how that ended, and has ended
-  every earlier save before it says that one in doubt is settled.
+- That a job reaches the store's thread and is started there, and that its reply comes back. Also
+  that every earlier save has ended before that thread says that one in doubt is settled.
 - That all stations learn the same outcome, with a crash, a power failure or a disk fault at each
   step of the save.
 - That round ids differ after a restart of the server, or after everyone has left. They begin with
   63 random bits, so a repeat is very unlikely and not impossible.
 - The reason in each `BYE`, and the limits on lines and on time. Full memory is simulated, and is
   real only in the scripts below.
+
+`stet prove` checks the proofs, and `stet test --scripts` runs the tests and the scripts in test/,
+which use the built server.
 
 test/run.stet takes 3,300 machines through the built server at once, fills its 10,000 connections,
 and then kills it. test/held_up.stet pauses the built server while a withdrawal, a close or a reset
@@ -266,9 +352,41 @@ asks for listings. flood.stet slows every sync for 200 seconds. Build one as in
 server's path in `PROGRAM` and a free port in `PORT`.
 
 ## The source
-main.stet starts the server. talk.stet takes each connection, and passes it to session.stet for a
-station, or status.stet and planner.stet for an operator, using protocol.stet's lines.
-listing_room.stet says whether a listing fits in memory, and plan.stet which readings fit a plan.
-floor.stet holds every barrier in memory, and logs their restarts through changeover_log.stet.
-decisions.stet hands their decisions to recorder.stet, which saves them in ledger.stet's store. That
-also has the plans and cancellations, and saver.stet runs on a thread of its own.
+| In src/ | What it does |
+|-|-|
+| main.stet | It starts the server, and claims who may call each function that a rule rests on |
+| changeover.stet, plan.stet | They define names, rounds and plans, and which readings fit a plan |
+| protocol.stet | It parses each line that a client sends, and words every reply but the status |
+| talk.stet | It takes each connection, and answers it until it joins a changeover |
+| admission.stet | It decides whether a JOIN is let in |
+| session.stet | It serves a station from its JOIN to the end of its connection |
+| status.stet, listing_room.stet | They word the status, and say whether a listing fits in memory |
+| barrier.stet | It has the rules of one changeover's rounds |
+| floor.stet | It keeps every barrier in memory |
+| changeover_log.stet | It words every log line about a changeover, and limits those of restarts |
+| decisions.stet | It hands each decided round to the recorder |
+| recorder.stet | It has a decided round saved, and then finishes the round or gives it up |
+| planner.stet | It has an operator's order saved, and then brings the barrier into line |
+| saver.stet | It carries each save to the store's thread, and its result back |
+| ledger.stet | It defines the plans, commits and cancellations on disk, and how they may change |
+
+A commit goes from the floor through decisions.stet, recorder.stet and saver.stet to the ledger. An
+order goes from talk.stet through planner.stet and saver.stet to the ledger.
+
+A module's own tests are beside it, in a .tests file of the same name. The tests that run the whole
+server in a simulation are called *scenes*, and are in src/scenes/, apart from one in main.tests.
+
+| In src/scenes/ | What it tests |
+|-|-|
+| rounds.tests | Withdrawals, disconnections, stale answers and timeouts |
+| commits.tests | Saving a commit and announcing it, whatever the disk does |
+| held_up.tests | The order of lines on a server that's held up |
+| connections.tests | Bad lines, shutdowns, and the limits on lines, time and memory |
+| status.tests | What STATUS shows |
+| plans.tests, planned_only.tests | Plans, readings, cancellations and `--planned-only` |
+| order_races.tests | Orders that race a commit or each other, or meet a bad disk |
+| log.tests, log_model.tests | The limit on logged restarts, by example and against a model |
+| model.tests | Every byte that two machines' stations are sent, against a model |
+| tour.tests | Exact replies, log lines and exit codes through one run of a server |
+
+The scenes share the steps in src/scenes/steps.tests, and the scripts share those in test/helpers/.

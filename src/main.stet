@@ -97,8 +97,7 @@ fn run_listener(address: net.Address, is_planned_only: Bool) {
   if not has_listened { tasks.quit(1) }
 }
 
-// The exit code is 2 for a bad option, 3 if the data is in use, 4 if it's damaged, and 1 for any
-// other failure.
+// README.md has the exit codes.
 fn main() {
   system.private_file_modes()  // so that this machine's other users can't read what it saves
   options = cli.read<Options>("mold-barrier")
