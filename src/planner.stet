@@ -47,7 +47,6 @@ fn save_and_answer(name: Name, order: Order) -> Answer {
   ruling = saver.save_order(name, order, memory) catch e {
     changeover_log.order_failed(name, e)
     if not e.had_no_effect() and not saver.wait_until_settled() { fail listener.EndReason.draining }
-
     return ledger.answer_from_disk(name, order, memory)
   }
 

@@ -5,7 +5,7 @@ import sim
 import system { FakeDisk }
 import server/mailbox
 import server/saved_state
-import ./barrier { Message, Station, Timeouts }
+import ./barrier { Station, Timeouts }
 import ./changeover { Name, Round }
 import ./ledger { Commit, Order, database }
 import ./floor { Floor, Member }

@@ -66,19 +66,6 @@ fn settle() {
 
 spec fn hands_over_only(job: Job) -> Bool { hand_over(job) called and hand_over.calls.size == 1 }
 
-// Waits until each save that ended in doubt is either on disk or gone for good. Returns false if
-// the server is stopping. Its next run then goes by what it finds on disk.
-pub fn wait_until_settled() -> Bool {
-  loop {
-    settle() catch _ {
-      if tasks.sleep(settle_interval) is not :woke { return false }
-      continue
-    }
-
-    return true
-  }
-}
-
 fn hand_over(take job: Job) -> Receipt {
   // It sends this job, once.
   claim before mailbox.call<Job, Receipt>(_, sent, _) { sent == old job }
@@ -96,6 +83,19 @@ fn hand_over(take job: Job) -> Receipt {
   receipt = mailbox.call(Jobs, job)
   if receipt is :failed(e) { fail e }
   receipt
+}
+
+// Waits until each save that ended in doubt is either on disk or gone for good. Returns false if
+// the server is stopping. Its next run then goes by what it finds on disk.
+pub fn wait_until_settled() -> Bool {
+  loop {
+    settle() catch _ {
+      if tasks.sleep(settle_interval) is not :woke { return false }
+      continue
+    }
+
+    return true
+  }
 }
 
 // ## The store's thread

@@ -26,7 +26,6 @@ pub fn handle_connection(edit connection: listener.Connection, is_planned_only: 
 
     // The client may be speaking some other protocol, so its later lines mustn't run as requests.
     request = protocol.parse_request(line) else return connection.send(protocol.goodbye(:bad_line))
-
     match request {
       :join(name, station) => {
         return session.serve_station(edit connection, name, station, is_planned_only)
